@@ -1,0 +1,60 @@
+// The hourly wave forecast, and when it allows people to be out.
+import ./clock { Minute, minutes_per_day }
+
+type Metres = Decimal(2)
+pub type Height = Metres where it >= 0
+
+pub data Sea {
+  // The highest waves in each hour from midnight, or none where the forecast doesn't say.
+  forecast: [Height?; 24],
+  limit: Height,
+}
+
+// The forecast covers this minute, and its waves aren't above the limit.
+pub spec fn Sea.is_calm_at(self, minute: Int) -> Bool {
+  0 <= minute < minutes_per_day and @forecast[minute / 60] is some(height) and height <= @limit
+}
+
+// Like the other functions here, this covers the minutes from `from` up to but not including `to`.
+pub spec fn Sea.stays_calm(self, from: Int, to: Int) -> Bool {
+  every minute in from..to { @is_calm_at(minute) }
+}
+
+pub fn Sea.is_calm(self, from: Minute, to: Minute) -> Bool {
+  claim result == @stays_calm(from, to)
+
+  var minute: Int = from
+  while minute < to {
+    invariant from <= minute and @stays_calm(from, minute)
+
+    hour = minute / 60
+    if not (@forecast[hour] is some(height) and height <= @limit) {
+      prove not @is_calm_at(minute)
+      return false
+    }
+
+    minute = (hour + 1) * 60
+  }
+
+  true
+}
+
+// Returns the first time, from `earliest` on, after which it's calm for this many minutes.
+pub fn Sea.next_calm_spell(self, earliest: Size, minutes: Size) -> Minute? {
+  claim if result is some(start) { earliest <= start and @stays_calm(start, start + minutes) }
+
+  var start: Int = earliest
+  while start + minutes <= minutes_per_day {
+    if @is_calm(start, start + minutes) { return start }
+    start = (start / 60 + 1) * 60
+  }
+
+  none
+}
+
+// Returns the highest waves that are forecast in this time.
+pub fn Sea.highest(self, from: Minute, to: Minute) -> Height? {
+  require from < to
+
+  @forecast[from / 60..to.ceil_div(60)].filter_map(height => height).max()
+}
