@@ -1,0 +1,143 @@
+// How long the boat takes between two places. It sails in straight lines, at one speed.
+
+// Metres on a flat grid. The range takes in any UTM coordinate.
+pub type Coordinate = Int where -10_000_000 <= it <= 10_000_000
+pub data Position { east: Coordinate, north: Coordinate }
+
+type Tenths = Decimal(1)
+pub type Knots = Tenths where 0 < it <= 1000
+
+// At a tenth of a knot, the boat goes a nautical mile in ten hours.
+const metres_per_mile = 1852
+const minutes_per_ten_hours = 600
+
+spec fn square(n: Int) -> Int { n * n }
+
+// The boat can get this many metres east and north in this time. It's Pythagoras, with both sides
+// multiplied by 600 so that nothing is rounded.
+spec fn can_cover(speed: Knots, minutes: Int, east: Int, north: Int) -> Bool {
+  minutes >= 0
+    and square(600) * (square(east) + square(north)) <= square(1852 * speed.units * minutes)
+}
+
+pub spec fn can_reach(speed: Knots, minutes: Int, from: Position, to: Position) -> Bool {
+  can_cover(speed, minutes, to.east - from.east, to.north - from.north)
+}
+
+// The boat can reach `target` in this time from every point of the straight line from `a` to `b`.
+// The point that's `done / whole` of the way along is scaled by `whole`, and so is the time.
+pub spec fn can_reach_throughout(
+  speed: Knots,
+  minutes: Int,
+  a: Position,
+  b: Position,
+  target: Position,
+) -> Bool {
+  every whole: Int {
+    every done in 0..=whole {
+      can_cover(
+        speed,
+        minutes * whole,
+        (whole - done) * (target.east - a.east) + done * (target.east - b.east),
+        (whole - done) * (target.north - a.north) + done * (target.north - b.north),
+      )
+    }
+  }
+}
+
+// Rounded up, so that the boat is never farther away than a plan supposes.
+fn metres_between(from: Position, to: Position) -> Int {
+  claim 0 <= result <= 30_000_000
+  claim square(to.east - from.east) + square(to.north - from.north) <= square(result)
+
+  east = to.east - from.east
+  north = to.north - from.north
+  squared = east * east + north * north
+  root = squared.isqrt()
+  if root * root == squared { root } else { root + 1 }
+}
+
+pub fn sailing_minutes(speed: Knots, from: Position, to: Position) -> Size {
+  claim can_reach(speed, result, from, to)
+
+  (metres_between(from, to) * minutes_per_ten_hours).ceil_div(speed.units * metres_per_mile)
+}
+
+pub proof fn more_time_is_enough(
+  speed: Knots,
+  minutes: Int,
+  more: Int,
+  from: Position,
+  to: Position,
+) {
+  require can_reach(speed, minutes, from, to), minutes <= more
+  claim can_reach(speed, more, from, to)
+}
+
+// It's enough to check the two ends of a leg, since a straight line between two points of a circle
+// stays inside it.
+pub proof fn ends_cover_the_leg(
+  speed: Knots,
+  minutes: Int,
+  a: Position,
+  b: Position,
+  target: Position,
+) {
+  require can_reach(speed, minutes, a, target), can_reach(speed, minutes, b, target)
+  claim can_reach_throughout(speed, minutes, a, b, target)
+
+  spec (a_east, a_north) = (target.east - a.east, target.north - a.north)
+  spec (b_east, b_north) = (target.east - b.east, target.north - b.north)
+  prove every whole: Int {
+    every done in 0..=whole {
+      can_cover(
+        speed,
+        minutes * whole,
+        (whole - done) * a_east + done * b_east,
+        (whole - done) * a_north + done * b_north,
+      )
+    }
+  } by {
+    blend_is_covered(speed, minutes, whole - done, done, a_east, a_north, b_east, b_north)
+  }
+}
+
+// If two offsets can each be covered, so can `p` of one and `q` of the other, in `p + q` times as
+// long.
+proof fn blend_is_covered(
+  speed: Knots,
+  minutes: Int,
+  p: Int,
+  q: Int,
+  a_east: Int,
+  a_north: Int,
+  b_east: Int,
+  b_north: Int,
+) {
+  require p >= 0, q >= 0
+  require can_cover(speed, minutes, a_east, a_north), can_cover(speed, minutes, b_east, b_north)
+  claim can_cover(speed, minutes * (p + q), p * a_east + q * b_east, p * a_north + q * b_north)
+
+  spec reach = square(1852 * speed.units * minutes)
+  spec a = square(600) * (square(a_east) + square(a_north))
+  spec b = square(600) * (square(b_east) + square(b_north))
+  square_is_convex(p, q, a_east, b_east)
+  square_is_convex(p, q, a_north, b_north)
+  blend_is_bounded(p, q, a, b, reach)
+  prove square(1852 * speed.units * (minutes * (p + q))) == square(p + q) * reach
+}
+
+proof fn square_is_convex(p: Int, q: Int, x: Int, y: Int) {
+  require p >= 0, q >= 0
+  claim square(p * x + q * y) <= (p + q) * (p * square(x) + q * square(y))
+
+  prove (p + q) * (p * square(x) + q * square(y)) - square(p * x + q * y) == p * q * square(x - y)
+  prove p * q * square(x - y) >= 0
+}
+
+proof fn blend_is_bounded(p: Int, q: Int, a: Int, b: Int, most: Int) {
+  require p >= 0, q >= 0, a <= most, b <= most
+  claim (p + q) * (p * a + q * b) <= square(p + q) * most
+
+  prove p * a + q * b <= (p + q) * most
+}
