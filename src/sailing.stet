@@ -4,7 +4,7 @@
 pub type Coordinate = Int where -10_000_000 <= it <= 10_000_000
 pub data Position { east: Coordinate, north: Coordinate }
 
-type Tenths = Decimal(1)
+pub type Tenths = Decimal(1)
 pub type Knots = Tenths where 0 < it <= 1000
 
 // At a tenth of a knot, the boat goes a nautical mile in ten hours.

@@ -1,7 +1,7 @@
 // The hourly wave forecast, and when it allows people to be out.
 import ./clock { Minute, minutes_per_day }
 
-type Metres = Decimal(2)
+pub type Metres = Decimal(2)
 pub type Height = Metres where it >= 0
 
 pub data Sea {

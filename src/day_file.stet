@@ -1,0 +1,154 @@
+// Reads a Day from the coordinator's JSON file.
+import json { Json }
+import unicode
+import ./clock { Minute }
+import ./day { Boat, Count, Day, Job, Site, Technician }
+import ./sailing { Coordinate, Knots, Position }
+import ./waves { Height, Sea }
+
+// `field` is a path such as jobs[2].turbine.
+pub data Mistake { field: Text, problem: Text }
+
+Mistake is Shown {
+  fn text(self) -> Text { "{@field}: {@problem}" }
+}
+
+type Name = Text where is_name(it), "must be one line of text that isn't blank"
+
+fn is_name(text: Str) -> Bool {
+  not unicode.trim(text).is_empty()
+    and not text.chars.any(c => c.is_unsafe_to_print() or c is '\n' | '\t')
+}
+
+data DayEntry is Json {
+  harbour: SiteEntry,
+  boat: BoatEntry,
+  leave_after: Text,
+  back_by: Text,
+  return_minutes: Size,
+  wave_limit_m: Height,
+  waves_m: Map<Text, Height>,
+  turbines: List<SiteEntry>,
+  technicians: List<TechnicianEntry>,
+  jobs: List<JobEntry>,
+}
+
+data SiteEntry { name: Name, east_m: Coordinate, north_m: Coordinate }
+data BoatEntry { speed_knots: Knots, seats: Count, transfer_minutes: Count }
+data TechnicianEntry { name: Name, skills: List<Name> }
+
+data JobEntry {
+  name: Name,
+  turbine: Name,
+  minutes: Count,
+  people: Count,
+  skills: List<Name>,
+  priority: Count = 1,
+}
+
+pub fn parse(source: [u8]) -> Day {
+  entry = json.decode_strict<DayEntry>(source) catch e {
+    fail Mistake {
+      field: if e.path.is_empty() { "the day" } else { e.path },
+      problem: "{e.reason}",
+    }
+  }
+
+  leave_after = parse_time("leave_after", entry.leave_after)
+  back_by = parse_time("back_by", entry.back_by)
+  if back_by <= leave_after {
+    fail Mistake { field: "back_by", problem: "must be later than leave_after, on the same day" }
+  }
+
+  Day {
+    harbour: entry.harbour.site(),
+    boat: Boat {
+      speed: entry.boat.speed_knots,
+      seats: entry.boat.seats,
+      transfer_minutes: entry.boat.transfer_minutes,
+    },
+    leave_after,
+    back_by,
+    return_minutes: entry.return_minutes,
+    sea: parse_sea(entry.waves_m, entry.wave_limit_m),
+    technicians: parse_technicians(entry.technicians),
+    jobs: parse_jobs(entry.jobs, entry.turbines),
+  }
+}
+
+fn SiteEntry.site(self) -> Site {
+  Site { name: @name, position: Position { east: @east_m, north: @north_m } }
+}
+
+fn parse_time(field: Str, text: Str) -> Minute {
+  clock.parse(text)
+    else fail Mistake { field, problem: "{json.quote(text)} isn't a time such as 07:30" }
+}
+
+fn parse_sea(heights: Map<Text, Height>, limit: Height) -> Sea {
+  var sea = Sea { forecast: [none; 24], limit }
+  for text, height in heights {
+    time = parse_time("waves_m", text)
+    if time % 60 != 0 or time == clock.minutes_per_day {
+      fail Mistake { field: "waves_m", problem: "{text} isn't a whole hour from 00:00 to 23:00" }
+    }
+
+    sea.forecast[time / 60] = height
+  }
+
+  sea
+}
+
+// Returns each name's key, which ignores case and outer spaces. No two may be the same.
+fn distinct_keys(field: Str, names: [Text]) -> List<Text> {
+  var keys = Set<Text>()
+  for index, name in names {
+    if not keys.add(unicode.name_key(name)) {
+      fail Mistake { field: "{field}[{index}]", problem: "{json.quote(name)} is listed twice" }
+    }
+  }
+
+  keys.keys()
+}
+
+fn parse_technicians(entries: [TechnicianEntry]) -> List<Technician> {
+  _ = distinct_keys("technicians", entries.map(entry => entry.name))
+  var technicians = List<Technician>()
+  for index, entry in entries {
+    skills = distinct_keys("technicians[{index}].skills", entry.skills)
+    technicians.push(Technician { name: entry.name, skills })
+  }
+
+  technicians
+}
+
+fn parse_jobs(entries: [JobEntry], turbines: [SiteEntry]) -> List<Job> {
+  var sites = Map<Text, Site>()
+  for index, key in distinct_keys("turbines", turbines.map(turbine => turbine.name)) {
+    sites[key] = turbines[index].site()
+  }
+
+  // A job is known by its name and its turbine together, since many turbines get the same service.
+  _ = distinct_keys(
+    "jobs",
+    entries.map(entry => "{unicode.trim(entry.name)} at {unicode.trim(entry.turbine)}"),
+  )
+  var jobs = List<Job>()
+  for index, entry in entries {
+    turbine = sites.get(unicode.name_key(entry.turbine)) else fail Mistake {
+      field: "jobs[{index}].turbine",
+      problem: "{json.quote(entry.turbine)} isn't one of the turbines",
+    }
+
+    jobs.push(Job {
+      name: entry.name,
+      turbine,
+      minutes: entry.minutes,
+      people: entry.people,
+      skills: distinct_keys("jobs[{index}].skills", entry.skills),
+      priority: entry.priority,
+    })
+  }
+
+  jobs
+}

@@ -1,0 +1,67 @@
+const example: Str = embed "../examples/day.json"
+
+test "the example is read" {
+  read = parse(example)
+  expect read.boat == Boat { speed: 20, seats: 6, transfer_minutes: 10 }
+  expect (read.leave_after, read.back_by, read.return_minutes) == (6 * 60 + 30, 18 * 60, 10)
+  expect read.sea.limit == 1.5 and read.sea.forecast[6] is none and read.sea.forecast[7] == 0.8
+  expect read.technicians[2] == Technician { name: "Cai", skills: ["mechanical", "hydraulics"] }
+  expect read.jobs.map(job => job.priority) == [5, 1, 1, 1, 1, 1, 1]
+  expect read.jobs[1] == Job {
+    name: "Gearbox oil",
+    turbine: Site { name: "A2", position: Position { east: 25_200, north: 6400 } },
+    minutes: 330,
+    people: 2,
+    skills: ["hydraulics"],
+    priority: 1,
+  }
+}
+
+test "case and outer spaces don't matter in a skill or a job's turbine" {
+  changed = example
+    .replace(`["hydraulics"]`, `[" Hydraulics"]`)
+    .replace(`"turbine": "A2"`, `"turbine": "a2 "`)
+  expect parse(changed) == parse(example)
+}
+
+// Returns what's wrong with the example, once `from` is replaced by `to`.
+fn complaint(from: Str, to: Str) -> Text {
+  _ = parse(example.replace(from, to)) catch e { return "{e}" }
+  "nothing"
+}
+
+test "times have to be of one day, and forecasts on the hour" {
+  expect complaint("06:30", "6.30") == `leave_after: "6.30" isn't a time such as 07:30`
+  expect complaint("18:00", "06:30") == "back_by: must be later than leave_after, on the same day"
+  expect complaint("09:00", "09:30") == "waves_m: 09:30 isn't a whole hour from 00:00 to 23:00"
+  expect complaint("09:00", "24:00") == "waves_m: 24:00 isn't a whole hour from 00:00 to 23:00"
+  expect complaint("09:00", "08:00") == "waves_m.08:00: appears twice"
+}
+
+test "a name stands for one thing" {
+  expect complaint(`"Gus"`, `"ann"`) == `technicians[6]: "ann" is listed twice`
+  expect complaint(`"name": "F9"`, `"name": "A1"`) == `turbines[4]: "A1" is listed twice`
+  expect complaint(`"name": "F9"`, `"name": "F8"`)
+    == `jobs[4].turbine: "F9" isn't one of the turbines`
+  expect complaint("Scour survey", "Gearbox oil") == `jobs[6]: "Gearbox oil at A2" is listed twice`
+  expect complaint("Bolt check", "Gearbox oil") == "nothing"
+  expect complaint(`"diving"`, `"diving", "diving"`)
+    == `jobs[6].skills[1]: "diving" is listed twice`
+  expect complaint("Gus", each(" ", `G\nus`, `G\tus`, `G\u001bus`))
+    == "technicians[6].name: must be one line of text that isn't blank"
+}
+
+test "a number has to be in range, and is never rounded" {
+  expect complaint(`"speed_knots": 20`, `"speed_knots": 0`)
+    == "boat.speed_knots: must be more than 0 and at most 1000"
+  expect complaint(`"people": 3`, `"people": 0`) == "jobs[5].people: must be 1 to 1000000"
+  expect complaint("2.1", "-2.1") == "waves_m.16:00: must be at least 0"
+  expect complaint("2.1", "1.504") == "waves_m.16:00: must have at most 2 digits after the point"
+}
+
+test "a misspelled field or broken JSON is refused" {
+  expect complaint("priority", "priorty")
+    == "jobs[0].priorty: line 29: priorty isn't allowed here. Did you mean priority?"
+  expect complaint("2.1", "2.1,")
+    == "the day: must be JSON, but has a syntax error at line 11, column 3"
+}
