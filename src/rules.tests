@@ -1,0 +1,98 @@
+// Each test spoils a good plan in one way, and expects just the rules about that to notice.
+import ./plan { Action }
+import ./samples { at, calm_day, job, site }
+
+fn sample_day() -> Day {
+  calm_day([job(30, 60, 2, "wiring"), job(45, 30, 1, "gears"), job(90, 60)])
+}
+
+fn stop(action: Action, id: Size, take team: List<Size>, time: Str, head_count: Size) -> Stop {
+  starts = at(time)
+  Stop {
+    action,
+    job: id,
+    turbine: sample_day().jobs[id].turbine,
+    team,
+    arrives: starts,
+    starts,
+    ends: starts + 10,
+    head_count,
+  }
+}
+
+fn good_plan() -> Plan {
+  Plan {
+    passengers: [0, 1, 2],
+    leaves: at("07:00"),
+    stops: [
+      stop(:drop_off, 0, [0, 2], "07:30", 1),
+      stop(:drop_off, 1, [1], "07:55", 0),
+      stop(:pick_up, 1, [1], "08:35", 1),
+      stop(:pick_up, 0, [0, 2], "09:00", 3),
+    ],
+    returns: at("09:40"),
+    jobs_left: [2],
+  }
+}
+
+fn broken_by(spoil: fn(edit Day, edit Plan)) -> List<Rule> {
+  var spoiled_day = sample_day(), spoiled_plan = good_plan()
+  spoil(edit spoiled_day, edit spoiled_plan)
+  Rule.all.filter(rule => not rule.holds(spoiled_day, spoiled_plan))
+}
+
+test "a good plan keeps every rule" {
+  expect broken_by((_, _) => {}) == []
+}
+
+test "a team that's forgotten, or only partly fetched" {
+  expect broken_by((_, p) => p.stops.truncate(3)) == [:pickups, :jobs]
+  expect broken_by((_, p) => p.stops[3].team = [0]) == [:pickups, :head_count, :teams]
+  expect broken_by((_, p) => p.stops[3].turbine = site(31)).has(:pickups)
+}
+
+test "a wrong head count, a missing seat or a stowaway" {
+  expect broken_by((_, p) => p.stops[each(0..4)].head_count += 1) == [:head_count]
+  expect broken_by((d, _) => d.boat.seats = 2) == [:head_count]
+  expect broken_by((_, p) => p.passengers = [0, 2, 2]) == [:head_count]
+}
+
+test "one person on two turbines" {
+  expect broken_by((d, p) => {
+    d.technicians[2].skills = ["gears"]
+    for index in [1, 2] { p.stops[index].team = [2] }
+    p.stops[1].head_count = 1
+    p.stops[2].head_count = 2
+  }) == [:head_count]
+}
+
+test "a rough or unknown hour, at a transfer or between two" {
+  expect broken_by((d, _) => d.sea.forecast[each(7, 8, 9)] = 1.51) == [:waves]
+  expect broken_by((d, _) => d.sea.forecast[each(7, 8, 9)] = none) == [:waves]
+  expect broken_by((d, _) => d.sea.forecast[each(6, 10)] = 3) == []
+}
+
+test "a stop that's too far from an occupied turbine" {
+  expect broken_by((d, _) => d.return_minutes = 14) == [:return_time]
+}
+
+test "a leg or a transfer that's too quick, or a day that's too long" {
+  expect broken_by((_, p) => p.stops[each(0, 1, 3)].arrives -= 1) == [:sailing]
+  expect broken_by((_, p) => p.stops[0].ends -= 1) == [:sailing]
+  expect broken_by((_, p) => p.stops[2].arrives += 1) == [:sailing]
+  expect broken_by((_, p) => p.returns -= 1) == [:sailing]
+  expect broken_by((d, _) => d.leave_after += 1) == [:sailing]
+  expect broken_by((d, _) => d.back_by = at("09:39")) == [:sailing]
+}
+
+test "a team that lacks a skill, a member or a minute" {
+  expect broken_by((d, _) => d.jobs[0].skills.push("gears")) == [:teams]
+  expect broken_by((d, _) => d.jobs[0].people = 3) == [:teams]
+  expect broken_by((d, _) => d.jobs[1].minutes = 31) == [:teams]
+  expect broken_by((d, _) => d.jobs[1].turbine = site(46)) == [:teams]
+}
+
+test "a job that's lost, or both done and left" {
+  expect broken_by((_, p) => p.jobs_left = []) == [:jobs]
+  expect broken_by((_, p) => p.jobs_left.push(each(0, 2, 3))) == [:jobs]
+}
