@@ -57,6 +57,18 @@ fn everyone_has_a_seat(day: Day, plan: Plan) -> Bool {
 }
 
 fn nobody_is_in_two_places(stops: [Stop]) -> Bool {
+  claim if result {
+    every off in 0..stops.size {
+      every on in off + 1..stops.size {
+        if is_stay(stops[off], stops[on]) {
+          every between in off + 1..on {
+            every person in stops[off].team { not stops[between].team.has(person) }
+          }
+        }
+      }
+    }
+  }
+
   every_stay(stops, (off, on) => {
     every between in off + 1..on {
       not stops[off].team.any(person => stops[between].team.has(person))
@@ -76,8 +88,20 @@ fn stays_are_calm(day: Day, stops: [Stop]) -> Bool {
 }
 
 fn boat_stays_near(day: Day, stops: [Stop]) -> Bool {
+  claim if result {
+    every off in 0..stops.size {
+      every on in off + 1..stops.size {
+        if is_stay(stops[off], stops[on]) {
+          every at in off..on + 1 {
+            day.is_within_return_time(stops[at].turbine.position, stops[off].turbine.position)
+          }
+        }
+      }
+    }
+  }
+
   every_stay(stops, (off, on) => {
-    every at in off..=on {
+    every at in off..on + 1 {
       day.is_within_return_time(stops[at].turbine.position, stops[off].turbine.position)
     }
   })

@@ -1,6 +1,7 @@
 // Each test spoils a good plan in one way, and expects just the rules about that to notice.
 import ./plan { Action }
 import ./samples { at, calm_day, job, site }
+import ./timetable
 
 fn sample_day() -> Day {
   calm_day([job(30, 60, 2, "wiring"), job(45, 30, 1, "gears"), job(90, 60)])
@@ -95,4 +96,12 @@ test "a team that lacks a skill, a member or a minute" {
 test "a job that's lost, or both done and left" {
   expect broken_by((_, p) => p.jobs_left = []) == [:jobs]
   expect broken_by((_, p) => p.jobs_left.push(each(0, 2, 3))) == [:jobs]
+}
+
+test "only a plan that keeps the rules becomes a timetable" {
+  expect timetable.approve(sample_day(), good_plan()).plan == good_plan()
+  expect timetable.approve(
+    Day { ..sample_day(), return_minutes: 14 },
+    good_plan(),
+  ) fails Rule.return_time
 }

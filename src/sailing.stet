@@ -47,8 +47,10 @@ pub spec fn can_reach_throughout(
 
 // Rounded up, so that the boat is never farther away than a plan supposes.
 fn metres_between(from: Position, to: Position) -> Int {
+  spec exact_square = square(to.east - from.east) + square(to.north - from.north)
   claim 0 <= result <= 30_000_000
-  claim square(to.east - from.east) + square(to.north - from.north) <= square(result)
+  claim exact_square <= square(result)
+  claim result == 0 or square(result - 1) < exact_square
 
   east = to.east - from.east
   north = to.north - from.north
@@ -58,7 +60,9 @@ fn metres_between(from: Position, to: Position) -> Int {
 }
 
 pub fn sailing_minutes(speed: Knots, from: Position, to: Position) -> Size {
+  // It's enough time, and a minute less wouldn't cover the distance.
   claim can_reach(speed, result, from, to)
+  claim not can_cover(speed, result - 1, metres_between(from, to), 0)
 
   (metres_between(from, to) * minutes_per_ten_hours).ceil_div(speed.units * metres_per_mile)
 }

@@ -1,0 +1,132 @@
+// A plan that has passed every rule, and what that means for the people who sail.
+import ./day { Day }
+import ./plan { Plan, Stop, is_aboard, is_stay }
+import ./rules { Rule }
+import ./sailing
+
+// Only `approve` makes one, and nothing can change it afterward.
+pub type Timetable { pub readonly day: Day, pub readonly plan: Plan }
+  claim every rule: Rule { rule.holds(@day, @plan) }
+
+// Fails with the first rule that the plan breaks.
+pub fn approve(take day: Day, take plan: Plan) -> Timetable {
+  claim if succeeds { result.day == old day and result.plan == old plan }
+
+  for rule in Rule.all {
+    if not rule.holds(day, plan) { fail rule }
+  }
+
+  Timetable { day, plan }
+}
+
+// From the start of one stop's transfer to the end of a later one's, every minute is calm, and the
+// boat is within the return time of the first stop's turbine all along each leg.
+spec fn stay_is_safe(day: Day, stops: [Stop], off: Size, on: Size) -> Bool {
+  require off < on < stops.size
+
+  day.sea.stays_calm(stops[off].starts, stops[on].ends)
+    and every leg in off..on { leg_is_near(day, stops[leg], stops[leg + 1], stops[off]) }
+}
+
+spec fn leg_is_near(day: Day, from: Stop, to: Stop, occupied: Stop) -> Bool {
+  (a, b, target) = (from.turbine.position, to.turbine.position, occupied.turbine.position)
+  sailing.can_reach_throughout(day.boat.speed, day.return_minutes, a, b, target)
+}
+
+// Whoever is dropped off is later picked up from that turbine, and is safe until then.
+pub proof fn everyone_is_fetched_safely(timetable: Timetable, off: Size, person: Size) {
+  spec stops = timetable.plan.stops
+
+  require off < stops.size, stops[off].action is :drop_off, stops[off].team.has(person)
+
+  claim any on in off + 1..stops.size {
+    stops[on].action is :pick_up
+      and stops[on].team.has(person)
+      and stops[on].turbine == stops[off].turbine
+      and stay_is_safe(timetable.day, stops, off, on)
+  }
+
+  prove Rule.pickups.holds(timetable.day, timetable.plan)
+  prove every on in off + 1..stops.size {
+    if is_stay(stops[off], stops[on]) { stay_is_safe(timetable.day, stops, off, on) }
+  } by {
+    stays_are_safe(timetable, off, on)
+  }
+}
+
+proof fn stays_are_safe(timetable: Timetable, off: Size, on: Size) {
+  spec day = timetable.day
+  spec stops = timetable.plan.stops
+
+  require off < on < stops.size, is_stay(stops[off], stops[on])
+
+  claim stay_is_safe(day, stops, off, on)
+
+  prove Rule.waves.holds(day, timetable.plan)
+  prove Rule.return_time.holds(day, timetable.plan)
+  prove every leg in off..on { leg_is_near(day, stops[leg], stops[leg + 1], stops[off]) } by {
+    spec (a, b) = (stops[leg].turbine.position, stops[leg + 1].turbine.position)
+    sailing.ends_cover_the_leg(
+      day.boat.speed,
+      day.return_minutes,
+      a,
+      b,
+      stops[off].turbine.position,
+    )
+  }
+}
+
+pub proof fn no_transfer_is_rough(timetable: Timetable, at: Size) {
+  spec stops = timetable.plan.stops
+
+  require at < stops.size
+
+  claim timetable.day.sea.stays_calm(stops[at].starts, stops[at].ends)
+}
+
+// Only someone who is aboard steps off, and only someone who isn't steps on.
+pub proof fn nobody_crosses_from_elsewhere(timetable: Timetable, at: Size, person: Size) {
+  spec stops = timetable.plan.stops
+
+  require at < stops.size, stops[at].team.has(person)
+
+  claim timetable.plan.passengers.has(person)
+  claim is_aboard(person, stops[..at]) == (stops[at].action is :drop_off)
+
+  prove Rule.pickups.holds(timetable.day, timetable.plan)
+  prove Rule.head_count.holds(timetable.day, timetable.plan)
+  if stops[..at].find_last_where(stop => stop.team.has(person)) is some(last) {
+    prove stops[last].team.has(person)
+    prove every between in last + 1..at { not stops[between].team.has(person) }
+    if stops[last].action is :drop_off {
+      prove every on in last + 1..stops.size {
+        if is_stay(stops[last], stops[on]) { on == at }
+      } by {
+        stay_is_unbroken(timetable, last, on, person)
+      }
+    } else {
+      prove every off in 0..at { not is_stay(stops[off], stops[at]) } by {
+        if is_stay(stops[off], stops[at]) { stay_is_unbroken(timetable, off, at, person) }
+      }
+    }
+  } else {
+    prove every off in 0..at { not stops[off].team.has(person) }
+  }
+}
+
+proof fn stay_is_unbroken(timetable: Timetable, off: Size, on: Size, person: Size) {
+  spec stops = timetable.plan.stops
+
+  require off < on < stops.size, is_stay(stops[off], stops[on]), stops[off].team.has(person)
+
+  claim every between in off + 1..on { not stops[between].team.has(person) }
+
+  prove Rule.head_count.holds(timetable.day, timetable.plan)
+}
+
+// The boat sails home with as many as it took out.
+pub proof fn everyone_comes_home(timetable: Timetable) {
+  spec plan = timetable.plan
+  claim every person in plan.passengers { is_aboard(person, plan.stops) }
+  claim if plan.stops.last() is some(last) { last.head_count == plan.passengers.size }
+}
