@@ -1,0 +1,154 @@
+// An order of drop-offs and pickups, and the earliest times at which the boat can make them.
+import ./clock { Minute }
+import ./day { Day, JobId, PersonId }
+import ./plan { Action, Plan, Stop }
+
+pub data Call { action: Action, job: JobId, starts: Minute = 0 }
+
+// When the boat is back, and how much of the day it spent under way.
+pub data Timing { returns: Minute, sailing_minutes: Size }
+
+// Sets each call's time, or returns none if the calls don't fit in the day. Each job's drop-off has
+// to come before its pickup.
+//
+// An outing lasts from a drop-off with everyone aboard until everyone is aboard again. All of it
+// has to be calm, and it takes equally long whenever it starts. So it's timed first, and then put
+// off as a whole until a calm spell that's long enough.
+pub fn schedule(day: Day, edit calls: [Call]) -> Timing? {
+  var now: Size = day.leave_after, place = day.harbour.position, sailing_minutes: Size = 0
+  var teams_out = 0, outing_start = 0
+  for at in 0..calls.size {
+    job = day.jobs[calls[at].job]
+    leg = day.sailing_minutes(place, job.turbine.position)
+    place = job.turbine.position
+    sailing_minutes += leg
+    now += leg
+    match calls[at].action {
+      :drop_off => teams_out += 1
+      :pick_up => {
+        teams_out -= 1
+        now = max(now, work_ends(day, calls[..at], calls[at].job))
+      }
+    }
+
+    if now + day.boat.transfer_minutes > day.back_by { return none }
+    calls[at].starts = now
+    now += day.boat.transfer_minutes
+    if teams_out == 0 {
+      now += try wait_for_calm(day, edit calls[outing_start..at + 1], now)
+      outing_start = at + 1
+    }
+  }
+
+  leg_home = day.sailing_minutes(place, day.harbour.position)
+  if now + leg_home > day.back_by { return none }
+  Timing { returns: now + leg_home, sailing_minutes: sailing_minutes + leg_home }
+}
+
+fn work_ends(day: Day, earlier: [Call], job: JobId) -> Size {
+  drop_off =
+    earlier.last_where(call => call.job == job) else panic("a drop-off comes before its pickup")
+  drop_off.starts + day.boat.transfer_minutes + day.jobs[job].minutes
+}
+
+// Puts an outing off until it's calm throughout, and returns by how long.
+fn wait_for_calm(day: Day, edit outing: [Call], ends: Size) -> Size? {
+  starts = outing[0].starts
+  delay = (try day.sea.next_calm_spell(starts, ends - starts)) - starts
+  for edit call in outing { call.starts += delay }
+  delay
+}
+
+// Calls that fit in the day, with their times, and the team for each of their jobs.
+pub type Route {
+  pub readonly calls: List<Call>,
+  pub readonly teams: Map<JobId, List<PersonId>>,
+  pub readonly timing: Timing,
+}
+
+// Where a job's drop-off and pickup go, each as the number of the route's calls that come before
+// it.
+pub data Slot { drop_off: Size, pick_up: Size } where drop_off <= pick_up
+
+pub fn Route.empty(day: Day) -> Route {
+  Route { calls: [], teams: Map(), timing: Timing { returns: day.leave_after, sailing_minutes: 0 } }
+}
+
+// Returns the route's timing with a job added, or none if it wouldn't fit. It leaves the calls in
+// `scratch`, which the caller keeps to save allocating it each time.
+pub fn Route.timing_with(
+  self,
+  day: Day,
+  job: JobId,
+  slot: Slot,
+  edit scratch: List<Call>,
+) -> Timing? {
+  scratch.clear()
+  scratch.extend(@calls[..slot.drop_off])
+  scratch.push(Call { action: :drop_off, job })
+  scratch.extend(@calls[slot.drop_off..slot.pick_up])
+  scratch.push(Call { action: :pick_up, job })
+  scratch.extend(@calls[slot.pick_up..])
+  schedule(day, edit scratch)
+}
+
+pub fn Route.add(edit self, day: Day, job: JobId, slot: Slot, take team: List<PersonId>) {
+  var calls = List<Call>()
+  @timing = @timing_with(day, job, slot, edit calls) else panic("the caller has tried this slot")
+  @calls = calls
+  @teams[job] = team
+}
+
+// Everyone who is in a team, in the order of the day's list.
+pub fn Route.passengers(self) -> List<PersonId> {
+  var people = List<PersonId>()
+  for _, team in @teams { people.extend(team) }
+  people.sort()
+  people.dedup()
+  people
+}
+
+pub fn Route.jobs_left(self, day: Day) -> List<JobId> {
+  List.filled_by(day.jobs.size, job => JobId(job)).filter(job => not @teams.has(job))
+}
+
+pub fn Route.to_plan(self, day: Day) -> Plan {
+  passengers = @passengers()
+  var plan = Plan {
+    passengers,
+    leaves: @departure(day),
+    stops: [],
+    returns: @timing.returns,
+    jobs_left: @jobs_left(day),
+  }
+
+  var head_count = passengers.size
+  for call in @calls {
+    team = @teams[call.job]
+    turbine = day.jobs[call.job].turbine
+    (place, time) = plan.start_of_leg(day, plan.stops.size)
+    head_count += match call.action {
+      :drop_off => -team.size
+      :pick_up => team.size
+    }
+
+    plan.stops.push(Stop {
+      action: call.action,
+      job: call.job,
+      turbine,
+      team,
+      arrives: time + day.sailing_minutes(place, turbine.position),
+      starts: call.starts,
+      ends: call.starts + day.boat.transfer_minutes,
+      head_count,
+    })
+  }
+
+  plan
+}
+
+// If the first drop-off has to wait for the sea, the boat waits in the harbour.
+fn Route.departure(self, day: Day) -> Minute {
+  first = @calls.first() else return day.leave_after
+  first.starts - day.sailing_minutes(day.harbour.position, day.jobs[first.job].turbine.position)
+}

@@ -1,0 +1,53 @@
+import ./samples { at, calm_day, job }
+import ./timetable
+
+fn two_jobs() -> Day { calm_day([job(30, 60), job(35, 30)]) }
+
+// The second job is dropped off and picked up after this many of the first one's calls.
+fn route_with(day: Day, drop_off: Size, pick_up: Size) -> Route {
+  var route = Route.empty(day)
+  route.add(day, 0, Slot { drop_off: 0, pick_up: 0 }, [0])
+  route.add(day, 1, Slot { drop_off, pick_up }, [2])
+  route
+}
+
+fn times(route: Route) -> Text { route.calls.map(call => clock.format(call.starts)).join(" ") }
+
+test "a pickup waits for the work, and for the boat" {
+  expect times(route_with(two_jobs(), 1, 1)) == "07:30 07:45 08:25 08:40"
+  expect times(route_with(two_jobs(), 1, 2)) == "07:30 07:45 08:40 08:55"
+  expect route_with(two_jobs(), 1, 2).timing == Timing { returns: at("09:40"), sailing_minutes: 80 }
+}
+
+test "a rough hour puts off every stay that overlaps one that it touches" {
+  var rough = two_jobs()
+  rough.sea.forecast[9] = 2
+  expect times(route_with(rough, 1, 2)) == "10:00 10:15 11:10 11:25"
+  expect times(route_with(rough, 2, 2)) == "07:30 08:40 10:00 10:40"
+}
+
+test "the boat has to be back in time" {
+  var short = two_jobs()
+  var calls = [Call { action: :drop_off, job: 0 }, Call { action: :pick_up, job: 0 }]
+  short.back_by = at("09:20")
+  expect schedule(short, edit calls) is not none
+  short.back_by -= 1
+  expect schedule(short, edit calls) is none
+}
+
+test "the boat waits for the sea in the harbour, and for a team at its turbine" {
+  var rough = two_jobs()
+  rough.sea.forecast[7] = 2
+  made = route_with(rough, 1, 1).to_plan(rough)
+  expect made.leaves == at("07:30") and made.passengers == [0, 2]
+  expect made.stops.map(stop => stop.starts - stop.arrives) == [0, 0, 30, 0]
+  expect made.stops.map(stop => stop.head_count) == [1, 0, 1, 2]
+}
+
+test "every order of two jobs makes a plan that keeps the rules" {
+  drop_off = each(0..3)
+  _ = timetable.approve(
+    two_jobs(),
+    route_with(two_jobs(), drop_off, each(drop_off..3)).to_plan(two_jobs()),
+  )
+}
