@@ -8,6 +8,8 @@ pub data Call { action: Action, job: JobId, starts: Minute = 0 }
 // When the boat is back, and how much of the day it spent under way.
 pub data Timing { returns: Minute, sailing_minutes: Size }
 
+pub Timing is Ordered
+
 // Sets each call's time, or returns none if the calls don't fit in the day. Each job's drop-off has
 // to come before its pickup.
 //

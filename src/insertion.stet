@@ -1,0 +1,102 @@
+// Fits one more job into a route, without changing the order or the teams of the others.
+import random { Rng }
+import ./day { Day, JobId, PersonId }
+import ./route { Call, Route, Slot, Timing }
+import ./teams { Candidate }
+
+// Every pair of gaps is timed on a route of up to 40 calls. On a longer one, only a sample is, so
+// that the work stays about the same.
+const work_per_job = 41 * 41 * 41
+
+// A place between two calls when the job's team could be out. The team could stay out from one gap
+// to another of the same stretch.
+data Gap { index: Size, stretch: Size }
+
+data Choice { slot: Slot, timing: Timing, team: List<PersonId> }
+
+// Adds the job where it gets the boat home soonest, or leaves the route alone if it doesn't fit.
+// Its team is drawn from those who already sail, and then from the rest, each in the order of
+// `roster`.
+pub fn add_if_it_fits(day: Day, edit route: Route, job: JobId, roster: [PersonId], edit rng: Rng) {
+  gaps = gaps_to_try(open_gaps(day, route, job), route.calls.size, edit rng)
+  var best: Choice? = none, scratch = List<Call>()
+  for first, from in gaps {
+    for to in gaps[first..] {
+      if to.stretch != from.stretch { break }
+      slot = Slot { drop_off: from.index, pick_up: to.index }
+      timing = route.timing_with(day, job, slot, edit scratch) else continue
+      if best is some(rival) and rival.timing <= timing { continue }
+
+      // A later pickup can only leave fewer people free.
+      team = team_for(day, route, job, slot, roster) else break
+      best = Choice { slot, timing, team }
+    }
+  }
+
+  if best is some(choice) { route.add(day, job, choice.slot, choice.team) }
+}
+
+// A gap is open if enough people could be aboard, and no occupied turbine is too far from the
+// job's. The boat only goes between occupied turbines, so that keeps it within the return time of
+// them all.
+fn open_gaps(day: Day, route: Route, id: JobId) -> List<Gap> {
+  job = day.jobs[id]
+  var aboard: Int = min(day.boat.seats, day.technicians.size), far_teams = 0, stretch = 0
+  var gaps = List<Gap>()
+  for index in 0..=route.calls.size {
+    if far_teams == 0 and aboard >= job.people {
+      gaps.push(Gap { index, stretch })
+    } else {
+      stretch += 1
+    }
+
+    call = route.calls.get(index) else break
+    other = day.jobs[call.job]
+    change = match call.action {
+      :drop_off => 1
+      :pick_up => -1
+    }
+
+    aboard -= change * other.people
+    if not day.is_within_return_time(job.turbine.position, other.turbine.position) {
+      far_teams += change
+    }
+  }
+
+  gaps
+}
+
+// The last gap is always kept, so that a job can go at the end of the day.
+fn gaps_to_try(take gaps: List<Gap>, calls: Size, edit rng: Rng) -> List<Gap> {
+  affordable = (work_per_job / (calls + 1)).isqrt()
+  if gaps.size <= affordable + 1 { return gaps }
+  last = gaps.size - 1
+  rng.sample(gaps[..last], affordable).sorted_by(gap => gap.index) + [gaps[last]]
+}
+
+fn team_for(day: Day, route: Route, job: JobId, slot: Slot, roster: [PersonId]) -> List<PersonId>? {
+  var is_busy = List.filled(day.technicians.size, false)
+  var has_seat = List.filled(day.technicians.size, false)
+  for index, call in route.calls {
+    for person in route.teams[call.job] {
+      has_seat[person] = true
+      match call.action {
+        :drop_off => if index < slot.pick_up { is_busy[person] = true }
+        :pick_up => if index < slot.drop_off { is_busy[person] = false }
+      }
+    }
+  }
+
+  var candidates = List<Candidate>()
+  for needs_seat in [false, true] {
+    for person in roster {
+      if not is_busy[person] and has_seat[person] != needs_seat {
+        candidates.push(Candidate { person, needs_seat })
+      }
+    }
+  }
+
+  spare_seats = day.boat.seats - has_seat.count(is_taken => is_taken)
+  :formed(team) = teams.form(day, day.jobs[job], candidates, spare_seats) else return none
+  team
+}
