@@ -1,0 +1,78 @@
+// Writes a timetable out for the coordinator.
+import unicode
+import ./clock
+import ./day { Day, PersonId }
+import ./plan { Plan, Stop }
+import ./timetable { Timetable }
+
+pub fn text(timetable: Timetable) -> Text {
+  day = timetable.day
+  plan = timetable.plan
+  [
+    summary(day, plan),
+    section("TIMETABLE", timetable_rows(day, plan), "The boat stays in the harbour."),
+    section("LEFT FOR ANOTHER DAY", job_rows(day, plan), "Nothing."),
+  ].join("\n")
+}
+
+fn summary(day: Day, plan: Plan) -> Text {
+  done = day.jobs.size - plan.jobs_left.size
+  "Jobs planned: {done} of {day.jobs.size}. Technicians sailing: {plan.passengers.size} of {day.technicians.size}.\n"
+}
+
+fn section(title: Str, rows: [List<Text>], if_empty: Str) -> Text {
+  if rows.is_empty() {
+    "{title}\n{if_empty}\n"
+  } else {
+    "{title}\n{unicode.format_table(rows, [])}"
+  }
+}
+
+fn timetable_rows(day: Day, plan: Plan) -> List<List<Text>> {
+  if plan.stops.is_empty() { return [] }
+  harbour = day.harbour.name
+  everyone = names(day, plan.passengers)
+  var rows: List<List<Text>> = [
+    ["Arrive", "Transfer", "Leave", "Place", "Waves", "Aboard", "Action", "Job", "Who"],
+    [
+      "-",
+      "-",
+      clock.format(plan.leaves),
+      harbour,
+      "-",
+      "{plan.passengers.size}",
+      "board",
+      "-",
+      everyone,
+    ],
+  ]
+  for stop in plan.stops { rows.push(stop_row(day, stop)) }
+  rows.push([clock.format(plan.returns), "-", "-", harbour, "-", "0", "land", "-", everyone])
+  rows
+}
+
+fn stop_row(day: Day, stop: Stop) -> List<Text> {
+  waves = day.sea.highest(stop.starts, stop.ends) else panic("every transfer has a forecast")
+  [
+    clock.format(stop.arrives),
+    clock.format(stop.starts),
+    clock.format(stop.ends),
+    stop.turbine.name,
+    "{waves} m",
+    "{stop.head_count}",
+    match stop.action {
+      :drop_off => "drop off"
+      :pick_up => "pick up"
+    },
+    day.jobs[stop.job].name,
+    names(day, stop.team),
+  ]
+}
+
+fn job_rows(day: Day, plan: Plan) -> List<List<Text>> {
+  plan.jobs_left.map(id => [day.jobs[id].name, day.jobs[id].turbine.name])
+}
+
+fn names(day: Day, people: [PersonId]) -> Text {
+  people.map(person => day.technicians[person].name).join(", ")
+}
