@@ -37,7 +37,7 @@ pub data Day {
   sea: Sea,
   technicians: List<Technician>,
   jobs: List<Job>,
-}
+} where leave_after < back_by
 
 pub fn Day.sailing_minutes(self, from: Position, to: Position) -> Size {
   sailing.sailing_minutes(@boat.speed, from, to)

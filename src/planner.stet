@@ -1,28 +1,98 @@
-// Searches for a good plan. The same day always gives the same one.
-import random
+// Searches for a good plan: it fills the day greedily, and then over and over takes some jobs out
+// and fills the room again. The seed is fixed, so the same day always gives the same plan.
+import random { Rng }
 import ./day { Day, JobId, PersonId }
 import ./insertion
 import ./route { Route }
 import ./timetable { Timetable }
 
+pub const default_rounds = 3000
+
+// These keep a round quick, however long the list of jobs is.
+const most_removed = 20
+const most_newcomers = 15
+
+// Going on from a worse route now and then gets the search out of a dead end.
+const chance_of_worse = 0.05
+
 // Fails only if the search has a bug, with the rule that its plan broke.
-pub fn plan_day(day: Day) -> Timetable {
+pub fn plan_day(day: Day, rounds: Size) -> Timetable {
   claim if succeeds { result.day == day }
 
-  var rng = random.new(0)
-  timetable.approve(day, first_route(day, edit rng).to_plan(day))
+  timetable.approve(day, search(day, rounds).to_plan(day))
 }
 
-// Takes the jobs by priority, and the short ones first, since they leave room for more.
-fn first_route(day: Day, edit rng: random.Rng) -> Route {
-  var route = Route.empty(day)
-  roster = least_skilled_first(day)
-  for job in route.jobs_left(day)
-      .sorted_by(id => (-day.jobs[id].priority, person_minutes(day, id))) {
-    insertion.add_if_it_fits(day, edit route, job, roster, edit rng)
+fn search(day: Day, rounds: Size) -> Route {
+  var rng = random.new(0)
+  jobs = possible_jobs(day, edit rng)
+  var best = Route.empty(day)
+  fill(day, edit best, jobs, least_skilled_first(day), edit rng)
+  if jobs.is_empty() { return best }
+
+  var current = copy best
+  for _ in 0..rounds {
+    changed = shaken(day, current, jobs, edit rng)
+    new_score = score(day, changed)
+    if new_score > score(day, best) { best = changed }
+    if new_score >= score(day, current) or rng.chance(chance_of_worse) { current = changed }
   }
 
+  // A round offers room to only some of the jobs, so this offers it to them all.
+  fill(day, edit best, jobs, least_skilled_first(day), edit rng)
+  best
+}
+
+// The jobs that could be done if there were no others. The highest priority comes first, and then
+// the smallest job, which leaves room for more.
+fn possible_jobs(day: Day, edit rng: Rng) -> List<JobId> {
+  roster = least_skilled_first(day)
+  var jobs = List<JobId>()
+  for job in 0..day.jobs.size {
+    var alone = Route.empty(day)
+    insertion.add_if_it_fits(day, edit alone, job, roster, edit rng)
+    if alone.teams.has(job) { jobs.push(job) }
+  }
+
+  jobs.sorted_by(job => (-day.jobs[job].priority, person_minutes(day, job)))
+}
+
+fn fill(day: Day, edit route: Route, jobs: [JobId], roster: [PersonId], edit rng: Rng) {
+  for job in jobs {
+    if not route.teams.has(job) {
+      insertion.add_if_it_fits(day, edit route, job, roster, edit rng)
+    }
+  }
+}
+
+// Takes a few jobs out, and offers their room to them and to others, in a new order.
+fn shaken(day: Day, take route: Route, jobs: [JobId], edit rng: Rng) -> Route {
+  newcomers = rng.sample(jobs.filter(job => not route.teams.has(job)), most_newcomers)
+
+  // Drawing twice favours small changes.
+  upper = rng.between(1, min(route.teams.size, most_removed))
+  removed = rng.sample(route.teams.keys(), rng.between(1, upper))
+  route.remove(day, removed)
+
+  var offered = removed + newcomers, roster = least_skilled_first(day)
+  rng.shuffle(edit offered)
+  if rng.chance(0.5) { offered.sort_by(job => -day.jobs[job].priority) }
+  if rng.chance(0.5) { rng.shuffle(edit roster) }
+  fill(day, edit route, offered, roster, edit rng)
   route
+}
+
+// Higher is better, and each part outranks all that follow it.
+fn score(day: Day, route: Route) -> [Int; 6] {
+  planned = route.teams.keys()
+  different_teams = Set.of(route.teams.values()).size
+  [
+    planned.sum(job => day.jobs[job].priority),
+    planned.sum(job => person_minutes(day, job)),
+    -route.timing.returns,
+    -route.passengers().size,
+    -different_teams,
+    -route.timing.sailing_minutes,
+  ]
 }
 
 fn person_minutes(day: Day, job: JobId) -> Int { day.jobs[job].people * day.jobs[job].minutes }

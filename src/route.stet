@@ -101,6 +101,12 @@ pub fn Route.add(edit self, day: Day, job: JobId, slot: Slot, take team: List<Pe
   @teams[job] = team
 }
 
+pub fn Route.remove(edit self, day: Day, jobs: [JobId]) {
+  @calls.retain(call => not jobs.has(call.job))
+  @teams.retain((job, _) => not jobs.has(job))
+  @timing = schedule(day, edit @calls) else panic("fewer calls never take longer")
+}
+
 // Everyone who is in a team, in the order of the day's list.
 pub fn Route.passengers(self) -> List<PersonId> {
   var people = List<PersonId>()

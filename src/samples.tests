@@ -1,7 +1,8 @@
 // Small days that tests change to suit them.
+import random { Rng }
 import ./clock { Minute }
 import ./day { Boat, Count, Day, Job, Site, Technician }
-import ./sailing { Position }
+import ./sailing { Position, Tenths }
 import ./waves { Sea }
 
 pub fn at(time: Str) -> Minute { clock.parse(time) else panic("that's a time") }
@@ -37,4 +38,56 @@ pub fn calm_day(take jobs: List<Job>) -> Day {
     technicians: [technician("Ann", "wiring"), technician("Bo", "gears"), technician("Cai")],
     jobs,
   }
+}
+
+// A day on which the sea, the seats, the skills and the return time all tend to get in the way.
+pub fn random_day(seed: Int, jobs: Size, technicians: Size) -> Day {
+  var rng = random.new(seed), made = calm_day([])
+  made.boat = Boat {
+    speed: Tenths.units(rng.between(120, 250)),
+    seats: rng.between(1, technicians + 1),
+    transfer_minutes: rng.between(1, 20),
+  }
+
+  made.leave_after = rng.between(at("05:00"), at("09:00"))
+  made.back_by = rng.between(at("14:00"), at("24:00"))
+  made.return_minutes = rng.between(0, 20)
+  for edit height in made.sea.forecast {
+    height = match rng.below(24) {
+      0 => none
+      1 | 2 => 1.51
+      3..=9 => 1.5
+      else => 0.7
+    }
+  }
+
+  made.technicians = List.filled_by(technicians, id => Technician {
+    name: "P{id}",
+    skills: random_skills(0.5, edit rng),
+  })
+
+  turbines = List.filled_by(5, id => Site {
+    name: "T{id}",
+    position: Position { east: rng.between(8000, 16_000), north: rng.between(-4000, 4000) },
+  })
+
+  made.jobs = List.filled_by(jobs, id => Job {
+    name: "J{id}",
+    turbine: turbines[rng.below(turbines.size)],
+    minutes: rng.between(1, 240),
+    people: rng.between(1, 2),
+    skills: random_skills(0.3, edit rng),
+    priority: rng.between(1, 3),
+  })
+
+  made
+}
+
+fn random_skills(chance: F64, edit rng: Rng) -> List<Text> {
+  var skills = List<Text>()
+  for skill in ["wiring", "gears", "ropes"] {
+    if rng.chance(chance) { skills.push(skill) }
+  }
+
+  skills
 }
