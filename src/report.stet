@@ -4,6 +4,7 @@ import ./clock
 import ./day { Day, PersonId }
 import ./plan { Plan, Stop }
 import ./timetable { Timetable }
+import ./whereabouts { Place }
 
 pub fn text(timetable: Timetable) -> Text {
   day = timetable.day
@@ -11,6 +12,7 @@ pub fn text(timetable: Timetable) -> Text {
   [
     summary(day, plan),
     section("TIMETABLE", timetable_rows(day, plan), "The boat stays in the harbour."),
+    section("WHO IS WHERE", whereabouts_rows(day, plan), "There are no technicians."),
     section("LEFT FOR ANOTHER DAY", job_rows(day, plan), "Nothing."),
   ].join("\n")
 }
@@ -67,6 +69,35 @@ fn stop_row(day: Day, stop: Stop) -> List<Text> {
     day.jobs[stop.job].name,
     names(day, stop.team),
   ]
+}
+
+fn whereabouts_rows(day: Day, plan: Plan) -> List<List<Text>> {
+  var rows = List<List<Text>>()
+  for person, technician in day.technicians {
+    if not plan.passengers.has(person) {
+      rows.push([technician.name, "all day", "ashore"])
+      continue
+    }
+
+    var from = plan.leaves
+    for spell in whereabouts.spells(plan, person) {
+      if spell.until == from { continue }
+      times = "{clock.format(from)}-{clock.format(spell.until)}"
+      rows.push([technician.name, times, describe(day, spell.place)])
+      from = spell.until
+    }
+  }
+
+  rows
+}
+
+fn describe(day: Day, place: Place) -> Text {
+  match place {
+    :aboard => "aboard"
+    :stepping_off(job) => "crossing to {day.jobs[job].turbine.name}"
+    :on_turbine(job) => "on {day.jobs[job].turbine.name} for {day.jobs[job].name}"
+    :stepping_aboard(job) => "crossing from {day.jobs[job].turbine.name}"
+  }
 }
 
 fn job_rows(day: Day, plan: Plan) -> List<List<Text>> {

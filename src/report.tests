@@ -1,0 +1,37 @@
+import ./planner
+import ./samples { calm_day, job, site }
+
+fn report_for(day: Day) -> Text { text(planner.plan_day(day, 0)) }
+
+test "a day with nothing to do" {
+  expect report_for(Day { ..calm_day([]), technicians: [] }) == """
+    Jobs planned: 0 of 0. Technicians sailing: 0 of 0.
+
+    TIMETABLE
+    The boat stays in the harbour.
+
+    WHO IS WHERE
+    There are no technicians.
+
+    LEFT FOR ANOTHER DAY
+    Nothing.
+
+    """
+}
+
+test "a moment aboard between two jobs at one turbine isn't listed" {
+  expect report_for(calm_day([job(5, 60, skills: "gears"), job(5, 60, skills: "gears")]))
+    .contains("""
+      WHO IS WHERE
+      Ann  all day      ashore
+      Bo   07:00-07:05  aboard
+      Bo   07:05-07:15  crossing to T5
+      Bo   07:15-08:15  on T5 for Work
+      Bo   08:15-08:25  crossing from T5
+      Bo   08:25-08:35  crossing to T5
+      Bo   08:35-09:35  on T5 for Work
+      Bo   09:35-09:45  crossing from T5
+      Bo   09:45-09:50  aboard
+      Cai  all day      ashore
+      """)
+}
