@@ -55,6 +55,6 @@ Fay  12:46-13:55  aboard
 Gus  all day      ashore
 
 LEFT FOR ANOTHER DAY
-Bolt check      F9
-Annual service  B3
-Scour survey    A2
+Bolt check      F9  no room was found for it in this plan
+Annual service  B3  no calm spell is long enough
+Scour survey    A2  nobody has the skill "diving"

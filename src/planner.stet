@@ -3,6 +3,7 @@
 import random { Rng }
 import ./day { Day, JobId, PersonId }
 import ./insertion
+import ./obstacles
 import ./route { Route }
 import ./timetable { Timetable }
 
@@ -24,7 +25,7 @@ pub fn plan_day(day: Day, rounds: Size) -> Timetable {
 
 fn search(day: Day, rounds: Size) -> Route {
   var rng = random.new(0)
-  jobs = possible_jobs(day, edit rng)
+  jobs = possible_jobs(day)
   var best = Route.empty(day)
   fill(day, edit best, jobs, least_skilled_first(day), edit rng)
   if jobs.is_empty() { return best }
@@ -44,16 +45,11 @@ fn search(day: Day, rounds: Size) -> Route {
 
 // The jobs that could be done if there were no others. The highest priority comes first, and then
 // the smallest job, which leaves room for more.
-fn possible_jobs(day: Day, edit rng: Rng) -> List<JobId> {
-  roster = least_skilled_first(day)
-  var jobs = List<JobId>()
-  for job in 0..day.jobs.size {
-    var alone = Route.empty(day)
-    insertion.add_if_it_fits(day, edit alone, job, roster, edit rng)
-    if alone.teams.has(job) { jobs.push(job) }
-  }
-
-  jobs.sorted_by(job => (-day.jobs[job].priority, person_minutes(day, job)))
+fn possible_jobs(day: Day) -> List<JobId> {
+  List
+    .filled_by(day.jobs.size, job => JobId(job))
+    .filter(job => obstacles.find(day, job) is :no_room)
+    .sorted_by(job => (-day.jobs[job].priority, person_minutes(day, job)))
 }
 
 fn fill(day: Day, edit route: Route, jobs: [JobId], roster: [PersonId], edit rng: Rng) {
@@ -68,8 +64,8 @@ fn fill(day: Day, edit route: Route, jobs: [JobId], roster: [PersonId], edit rng
 fn shaken(day: Day, take route: Route, jobs: [JobId], edit rng: Rng) -> Route {
   newcomers = rng.sample(jobs.filter(job => not route.teams.has(job)), most_newcomers)
 
-  // Drawing twice favours small changes.
-  upper = rng.between(1, min(route.teams.size, most_removed))
+  // Drawing twice favours small changes. The route may be empty, if the search for a team gave up.
+  upper = rng.between(1, route.teams.size.clamp(1, most_removed))
   removed = rng.sample(route.teams.keys(), rng.between(1, upper))
   route.remove(day, removed)
 

@@ -2,6 +2,7 @@
 import unicode
 import ./clock
 import ./day { Day, PersonId }
+import ./obstacles
 import ./plan { Plan, Stop }
 import ./timetable { Timetable }
 import ./whereabouts { Place }
@@ -101,7 +102,10 @@ fn describe(day: Day, place: Place) -> Text {
 }
 
 fn job_rows(day: Day, plan: Plan) -> List<List<Text>> {
-  plan.jobs_left.map(id => [day.jobs[id].name, day.jobs[id].turbine.name])
+  plan.jobs_left.map(id => {
+    job = day.jobs[id]
+    [job.name, job.turbine.name, obstacles.find(day, id).text(job)]
+  })
 }
 
 fn names(day: Day, people: [PersonId]) -> Text {
