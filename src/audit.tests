@@ -1,0 +1,159 @@
+// Follows a printed plan minute by minute, as a coordinator would, and checks it against the spec.
+// It uses none of the program's rules, so it also covers them and the printing.
+import ./day { Day, Site }
+import ./planner
+import ./report
+import ./samples { random_day }
+
+// A line of the timetable. A harbour's line has one time, which stands for all three.
+data Row {
+  arrives: Int,
+  starts: Int,
+  leaves: Int,
+  site: Site,
+  aboard: Int,
+  action: Text,
+  job: Text,
+  who: List<Text>,
+}
+
+// A line of "who is where".
+data Spell { name: Text, from: Int, to: Int, place: Text }
+
+fn cells_under(title: Str, printed: Str) -> List<List<Text>> {
+  body = printed.cut_text("{title}\n").1 else panic("every section is printed")
+  body.cut_text("\n\n").0.lines().map(line => {
+    line.split_text("  ").filter(cell => not cell.is_blank()).map(cell => copy cell.trim())
+  })
+}
+
+fn number(text: Str) -> Int { text.to_int() else panic("that's a number") }
+fn minutes(time: Str) -> Int { number(time[..2]) * 60 + number(time[3..]) }
+
+fn read_rows(day: Day, printed: Str) -> List<Row> {
+  cells_under("TIMETABLE", printed)[1..].map(cells => {
+    times = cells[..3].filter(cell => cell != "-").map(cell => minutes(cell))
+    Row {
+      arrives: times[0],
+      starts: times[times.size / 2],
+      leaves: times[times.size - 1],
+      site: day.jobs.first_where(job => job.turbine.name == cells[3])?.turbine else day.harbour,
+      aboard: number(cells[5]),
+      action: cells[6],
+      job: cells[7],
+      who: cells[8].split_text(", ").map(name => copy name),
+    }
+  })
+}
+
+fn read_spells(printed: Str) -> List<Spell> {
+  cells_under("WHO IS WHERE", printed).filter(cells => cells[2] != "ashore").map(cells => {
+    Spell {
+      name: cells[0],
+      from: minutes(cells[1][..5]),
+      to: minutes(cells[1][6..]),
+      place: cells[2],
+    }
+  })
+}
+
+fn point(site: Site) -> (F64, F64) { (F64(site.position.east), F64(site.position.north)) }
+
+// A nanosecond is taken off, for the rounding of floats.
+fn minutes_apart(day: Day, a: (F64, F64), b: (F64, F64)) -> F64 {
+  (a.0 - b.0).hypot(a.1 - b.1) / 1852.0 / F64(day.boat.speed) * 60.0 - 1e-9 / 60.0
+}
+
+fn boat_at(rows: [Row], minute: Int) -> (F64, F64) {
+  at = rows.find_last_where(row => row.arrives <= minute) else panic("the boat has left")
+  from = point(rows[at].site)
+  if minute <= rows[at].leaves { return from }
+  to = point(rows[at + 1].site)
+  share = F64(minute - rows[at].leaves) / F64(rows[at + 1].arrives - rows[at].leaves)
+  (from.0 + (to.0 - from.0) * share, from.1 + (to.1 - from.1) * share)
+}
+
+fn check_legs(day: Day, rows: [Row]) {
+  last = rows[rows.size - 1]
+  expect day.leave_after <= rows[0].leaves and last.arrives <= day.back_by
+  expect rows[0].aboard == rows[0].who.size <= day.boat.seats and last.who == rows[0].who
+  for at in 1..rows.size {
+    needed = minutes_apart(day, point(rows[at - 1].site), point(rows[at].site))
+    expect needed <= F64(rows[at].arrives - rows[at - 1].leaves)
+    expect rows[at].arrives <= rows[at].starts
+  }
+}
+
+fn check_transfers(day: Day, rows: [Row]) {
+  var aboard = Set.of(rows[0].who), left_at = Map<Text, Text>()
+  for row in rows[1..rows.size - 1] {
+    expect row.leaves - row.starts == day.boat.transfer_minutes
+    for name in row.who {
+      if row.action == "drop off" {
+        expect aboard.swap_remove(name)
+        left_at[name] = row.site.name
+      } else {
+        expect left_at.swap_remove(name) == row.site.name
+        _ = aboard.add(name)
+      }
+    }
+
+    expect row.aboard == aboard.size
+  }
+
+  expect left_at.is_empty()
+}
+
+fn check_jobs(day: Day, rows: [Row], left: [List<Text>]) {
+  for job in day.jobs {
+    calls = rows.filter(row => row.job == job.name)
+    expect left.count(cells => cells[0] == job.name) == Int(calls.is_empty())
+    if calls.is_empty() { continue }
+    expect calls.map(row => row.action) == ["drop off", "pick up"]
+    expect calls[0].site == job.turbine and calls[1].starts - calls[0].leaves >= job.minutes
+    team = day.technicians.filter(technician => calls[0].who.has(technician.name))
+    expect team.size == job.people
+    expect job.skills.all(skill => team.any(member => member.skills.has(skill)))
+  }
+}
+
+fn check_minute(day: Day, rows: [Row], spells: [Spell], name: Text, minute: Int) {
+  var place = "aboard"
+  if rows[1..].last_where(row => row.starts <= minute and row.who.has(name)) is some(row) {
+    if row.action == "drop off" {
+      place = if minute < row.leaves {
+        "crossing to {row.site.name}"
+      } else {
+        "on {row.site.name} for {row.job}"
+      }
+    } else if minute < row.leaves {
+      place = "crossing from {row.site.name}"
+    }
+
+    if place != "aboard" {
+      expect day.sea.forecast[minute / 60] is some(height) and height <= day.sea.limit
+      expect minutes_apart(day, boat_at(rows, minute), point(row.site)) <= F64(day.return_minutes)
+    }
+  }
+
+  listed = spells.filter(spell => spell.name == name and spell.from <= minute < spell.to)
+  expect listed.map(spell => spell.place) == [place]
+}
+
+test "a printed plan is safe and true in every minute" (seed: u32) {
+  set_time_limit(120s)
+  planned = random_day(seed, 12, 6)
+  printed = report.text(planner.plan_day(planned, 20))
+  rows = read_rows(planned, printed)
+  check_jobs(planned, rows, cells_under("LEFT FOR ANOTHER DAY", printed))
+  if rows.is_empty() { return }
+  check_legs(planned, rows)
+  check_transfers(planned, rows)
+  spells = read_spells(printed)
+  expect spells.all(spell => rows[0].who.has(spell.name))
+  for name in rows[0].who {
+    for minute in rows[0].leaves..rows[rows.size - 1].arrives {
+      check_minute(planned, rows, spells, name, minute)
+    }
+  }
+}
