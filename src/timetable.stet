@@ -10,6 +10,7 @@ pub type Timetable { pub readonly day: Day, pub readonly plan: Plan }
 
 // Fails with the first rule that the plan breaks.
 pub fn approve(take day: Day, take plan: Plan) -> Timetable {
+  claim succeeds == every rule: Rule { rule.holds(old day, old plan) }
   claim if succeeds { result.day == old day and result.plan == old plan }
 
   for rule in Rule.all {

@@ -1,0 +1,45 @@
+#!/bin/sh
+# Runs the built program, $PROGRAM, on days far larger than a real one.
+set -eu
+
+# day JOBS TECHNICIANS SEATS TRANSFER_MINUTES LONGEST_JOB SPACING_M
+# Prints a calm day of 24 hours, at a farm of 300 turbines.
+day() {
+  awk -v jobs="$1" -v people="$2" -v seats="$3" -v transfer="$4" -v longest="$5" -v spacing="$6" '
+    function comma(i) { return i ? "," : "" }
+    function skills(i) { return sprintf("\"skills\":[\"s%d\",\"t%d\"]", i % 7, i % 5) }
+    BEGIN {
+      printf "{\"harbour\":{\"name\":\"H\",\"east_m\":0,\"north_m\":0},"
+      printf "\"boat\":{\"speed_knots\":22,\"seats\":%d,\"transfer_minutes\":%d},", seats, transfer
+      printf "\"leave_after\":\"00:00\",\"back_by\":\"24:00\",\"return_minutes\":30,"
+      printf "\"wave_limit_m\":1.5,\"waves_m\":{"
+      for (i = 0; i < 24; i++) printf "%s\"%02d:00\":1", comma(i), i
+      printf "},\"turbines\":["
+      for (i = 0; i < 300; i++)
+        printf "%s{\"name\":\"T%d\",\"east_m\":%d,\"north_m\":%d}",
+          comma(i), i, spacing * (i % 20), spacing * int(i / 20)
+      printf "],\"technicians\":["
+      for (i = 0; i < people; i++) printf "%s{\"name\":\"P%d\",%s}", comma(i), i, skills(i)
+      printf "],\"jobs\":["
+      for (i = 0; i < jobs; i++)
+        printf "%s{\"name\":\"J%d\",\"turbine\":\"T%d\",\"minutes\":%d,\"people\":%d,%s}",
+          comma(i), i, i * 37 % 300, 1 + i * 53 % longest, 2 + i % 2, skills(i)
+      print "]}"
+    }'
+}
+
+expect_equal() {
+  [ "$2" = "$3" ] || { echo "$1: expected $3, but got $2"; exit 1; }
+}
+
+day 1000 100 24 10 400 1000 > backlog.json
+"$PROGRAM" backlog.json --rounds 100 > plan
+dropped=$(grep -c ' drop off ' plan)
+expect_equal "pickups" "$(grep -c ' pick up ' plan)" "$dropped"
+expect_equal "jobs left" "$(grep -c '^J[0-9]' plan)" "$((1000 - dropped))"
+"$PROGRAM" - --rounds 100 < backlog.json | cmp - plan
+
+# The most stops that a day can have is one in each of its 1440 minutes. The search doesn't
+# promise the best plan, and here it leaves the boat waiting for two of them.
+day 2000 200 200 1 3 0 | "$PROGRAM" - --rounds 10 > plan
+expect_equal "stops" "$(grep -c -e ' drop off ' -e ' pick up ' plan)" 1438
