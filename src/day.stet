@@ -48,10 +48,5 @@ pub fn Day.is_within_return_time(self, boat: Position, turbine: Position) -> Boo
     sailing.can_reach(@boat.speed, @return_minutes, boat, turbine)
   }
 
-  needed = @sailing_minutes(boat, turbine)
-  proof if needed <= @return_minutes {
-    sailing.more_time_is_enough(@boat.speed, needed, @return_minutes, boat, turbine)
-  }
-
-  needed <= @return_minutes
+  @sailing_minutes(boat, turbine) <= @return_minutes
 }

@@ -67,17 +67,6 @@ pub fn sailing_minutes(speed: Knots, from: Position, to: Position) -> Size {
   (metres_between(from, to) * minutes_per_ten_hours).ceil_div(speed.units * metres_per_mile)
 }
 
-pub proof fn more_time_is_enough(
-  speed: Knots,
-  minutes: Int,
-  more: Int,
-  from: Position,
-  to: Position,
-) {
-  require can_reach(speed, minutes, from, to), minutes <= more
-  claim can_reach(speed, more, from, to)
-}
-
 // It's enough to check the two ends of a leg, since a straight line between two points of a circle
 // stays inside it.
 pub proof fn ends_cover_the_leg(
@@ -128,20 +117,14 @@ proof fn blend_is_covered(
   square_is_convex(p, q, a_east, b_east)
   square_is_convex(p, q, a_north, b_north)
   blend_is_bounded(p, q, a, b, reach)
-  prove square(1852 * speed.units * (minutes * (p + q))) == square(p + q) * reach
 }
 
 proof fn square_is_convex(p: Int, q: Int, x: Int, y: Int) {
   require p >= 0, q >= 0
   claim square(p * x + q * y) <= (p + q) * (p * square(x) + q * square(y))
-
-  prove (p + q) * (p * square(x) + q * square(y)) - square(p * x + q * y) == p * q * square(x - y)
-  prove p * q * square(x - y) >= 0
 }
 
 proof fn blend_is_bounded(p: Int, q: Int, a: Int, b: Int, most: Int) {
   require p >= 0, q >= 0, a <= most, b <= most
   claim (p + q) * (p * a + q * b) <= square(p + q) * most
-
-  prove p * a + q * b <= (p + q) * most
 }

@@ -63,7 +63,6 @@ proof fn stays_are_safe(timetable: Timetable, off: Size, on: Size) {
 
   claim stay_is_safe(day, stops, off, on)
 
-  prove Rule.waves.holds(day, timetable.plan)
   prove Rule.return_time.holds(day, timetable.plan)
   prove every leg in off..on { leg_is_near(day, stops[leg], stops[leg + 1], stops[off]) } by {
     spec (a, b) = (stops[leg].turbine.position, stops[leg + 1].turbine.position)
@@ -83,6 +82,32 @@ pub proof fn no_transfer_is_rough(timetable: Timetable, at: Size) {
   require at < stops.size
 
   claim timetable.day.sea.stays_calm(stops[at].starts, stops[at].ends)
+
+  // Every stop is one end of a stay, and times only go forward, so its transfer lies within that
+  // stay.
+  prove Rule.pickups.holds(timetable.day, timetable.plan)
+  prove every off in 0..stops.size {
+    every on in off + 1..stops.size {
+      if is_stay(stops[off], stops[on]) and (at == off or at == on) {
+        timetable.day.sea.stays_calm(stops[at].starts, stops[at].ends)
+      }
+    }
+  } by {
+    stays_are_safe(timetable, off, on)
+    stops_are_in_order(timetable, off, on)
+  }
+}
+
+proof fn stops_are_in_order(timetable: Timetable, earlier: Size, later: Size) {
+  spec stops = timetable.plan.stops
+
+  require earlier < later < stops.size
+  decreases later
+
+  claim stops[earlier].starts < stops[earlier].ends <= stops[later].starts < stops[later].ends
+
+  prove Rule.sailing.holds(timetable.day, timetable.plan)
+  if earlier + 1 < later { stops_are_in_order(timetable, earlier, later - 1) }
 }
 
 // Only someone who is aboard steps off, and only someone who isn't steps on.
@@ -95,34 +120,6 @@ pub proof fn nobody_crosses_from_elsewhere(timetable: Timetable, at: Size, perso
   claim is_aboard(person, stops[..at]) == (stops[at].action is :drop_off)
 
   prove Rule.pickups.holds(timetable.day, timetable.plan)
-  prove Rule.head_count.holds(timetable.day, timetable.plan)
-  if stops[..at].find_last_where(stop => stop.team.has(person)) is some(last) {
-    prove stops[last].team.has(person)
-    prove every between in last + 1..at { not stops[between].team.has(person) }
-    if stops[last].action is :drop_off {
-      prove every on in last + 1..stops.size {
-        if is_stay(stops[last], stops[on]) { on == at }
-      } by {
-        stay_is_unbroken(timetable, last, on, person)
-      }
-    } else {
-      prove every off in 0..at { not is_stay(stops[off], stops[at]) } by {
-        if is_stay(stops[off], stops[at]) { stay_is_unbroken(timetable, off, at, person) }
-      }
-    }
-  } else {
-    prove every off in 0..at { not stops[off].team.has(person) }
-  }
-}
-
-proof fn stay_is_unbroken(timetable: Timetable, off: Size, on: Size, person: Size) {
-  spec stops = timetable.plan.stops
-
-  require off < on < stops.size, is_stay(stops[off], stops[on]), stops[off].team.has(person)
-
-  claim every between in off + 1..on { not stops[between].team.has(person) }
-
-  prove Rule.head_count.holds(timetable.day, timetable.plan)
 }
 
 // The boat sails home with as many as it took out.

@@ -25,13 +25,8 @@ pub fn Sea.is_calm(self, from: Minute, to: Minute) -> Bool {
 
   var minute: Int = from
   while minute < to {
-    invariant from <= minute and @stays_calm(from, minute)
-
     hour = minute / 60
-    if not (@forecast[hour] is some(height) and height <= @limit) {
-      prove not @is_calm_at(minute)
-      return false
-    }
+    if not (@forecast[hour] is some(height) and height <= @limit) { return false }
 
     minute = (hour + 1) * 60
   }
