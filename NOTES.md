@@ -8,6 +8,8 @@
   line at the boat's speed. It includes neither a transfer that's under way nor the one on arrival.
 - **Does the wave limit apply at the quay, or under way?** We say no: the port is sheltered, and the
   limit is for stepping between boat and turbine. `leave_after` and `back_by` bound the passage.
+- **Does every member of a team need the job's skills?** We say that each skill needs one member who
+  has it, and that anyone may make up the numbers. So a skill can't stand for a ticket that all need.
 - **Which jobs come first, when not all fit?** The spec doesn't say, so a job may have a `priority`.
 
 ## Rules that must always hold
@@ -22,3 +24,18 @@
 ## Other rules
 - An hour that the forecast leaves out counts as too rough. Waves exactly at the limit are allowed.
 - Distances are rounded up to a whole metre, and each leg up to a whole minute.
+- The boat makes one trip, within one calendar day. Only technicians who have a job sail.
+- The boat sails in straight lines, with nothing in its way. One forecast covers the whole farm.
+- If the first drop-off has to wait for the sea, the boat leaves later. Any other wait is at the
+  turbine of its next stop.
+- A team is formed for each job from whoever is aboard, so people may regroup between jobs.
+- A job is done in one stay, with its own drop-off and pickup, even if its team's next job is on the
+  same turbine. Several teams may be on one turbine at once. Jobs may be done in any order.
+- Of two plans with the same total priority, the better has more person-minutes of work, then an
+  earlier return, then fewer passengers, then fewer different teams, and then less sailing.
+- The same file and `--rounds` always give the same plan.
+- Names and skills are compared without regard to case or outer spaces, and none may be listed twice.
+  Two jobs may share a name if they're at different turbines.
+- A job that can't be done, as when nobody has its skill, is left for another day and isn't an error.
+  An unknown turbine or field is an error.
+- Wave heights have at most two decimal places and the speed one. More are refused, and not rounded.
