@@ -1,9 +1,10 @@
 // Follows a printed plan minute by minute, as a coordinator would, and checks it against the spec.
-// It uses none of the program's rules, so it also covers them and the printing.
+// It uses none of the program's rules, so it also covers them, the reading and the printing.
 import ./day { Day, Site }
+import ./day_file
 import ./planner
 import ./report
-import ./samples { random_day }
+import ./samples { file_for, random_day }
 
 // A line of the timetable. A harbour's line has one time, which stands for all three.
 data Row {
@@ -143,7 +144,7 @@ fn check_minute(day: Day, rows: [Row], spells: [Spell], name: Text, minute: Int)
 test "a printed plan is safe and true in every minute" (seed: u32) {
   set_time_limit(120s)
   planned = random_day(seed, 12, 6)
-  printed = report.text(planner.plan_day(planned, 20))
+  printed = report.text(planner.plan_day(day_file.parse(file_for(planned)), 20))
   rows = read_rows(planned, printed)
   check_jobs(planned, rows, cells_under("LEFT FOR ANOTHER DAY", printed))
   if rows.is_empty() { return }

@@ -1,3 +1,5 @@
+import ./samples { file_for, random_day }
+
 const example: Str = embed "../examples/day.json"
 
 test "the example is read" {
@@ -15,6 +17,28 @@ test "the example is read" {
     skills: ["hydraulics"],
     priority: 1,
   }
+}
+
+test "a likely day is read just as it was written" (seed: u32) {
+  written = random_day(seed, 6, 4)
+  expect parse(file_for(written)) == written
+}
+
+test "so is a day with any numbers at all" (numbers: Day) {
+  // Generated names are seldom valid or distinct, so these take their place.
+  var written = copy numbers
+  written.harbour.name = "Harbour"
+  for id, edit technician in written.technicians {
+    technician = Technician { name: "P{id}", skills: ["s{id}", "first aid"] }
+  }
+
+  for id, edit job in written.jobs {
+    job.name = "Service"
+    job.turbine.name = "T{id}"
+    job.skills = ["s{id}"]
+  }
+
+  expect parse(file_for(written)) == written
 }
 
 test "case and outer spaces don't matter in a skill or a job's turbine" {
@@ -56,7 +80,31 @@ test "a number has to be in range, and is never rounded" {
     == "boat.speed_knots: must be more than 0 and at most 1000"
   expect complaint(`"people": 3`, `"people": 0`) == "jobs[5].people: must be 1 to 1000000"
   expect complaint("2.1", "-2.1") == "waves_m.16:00: must be at least 0"
+  expect complaint(`_m": 1.5`, `_m": 1.495`)
+    == "wave_limit_m: must have at most 2 digits after the point"
+  expect complaint(`"speed_knots": 20`, `"speed_knots": 19.95`)
+    == "boat.speed_knots: must have at most 1 digits after the point"
   expect complaint("2.1", "1.504") == "waves_m.16:00: must have at most 2 digits after the point"
+}
+
+test "no field has a default but a job's priority" {
+  field = each(
+    `"harbour": {"name": "Harbour", "east_m": 0, "north_m": 0},`,
+    `"speed_knots": 20,`,
+    `"seats": 6,`,
+    `, "transfer_minutes": 10`,
+    `"leave_after": "06:30",`,
+    `"back_by": "18:00",`,
+    `"return_minutes": 10,`,
+    `"wave_limit_m": 1.5,`,
+    `"east_m": 24000,`,
+    `, "north_m": 6000`,
+    `"minutes": 150,`,
+    `"people": 3,`,
+    `, "skills": ["diving"]`,
+    `, "skills": ["rope access"]`,
+  )
+  expect complaint(field, "").ends_with(": is needed")
 }
 
 test "a misspelled field or broken JSON is refused" {

@@ -15,6 +15,22 @@ test "the example is planned, from a file or from standard input" with scenarios
   })
 }
 
+test "lower limits in the file change the plan" with scenarios {
+  with_tool(() => {
+    // The waves reach 1.4 m at 13:00, which is before the gearbox oil could be done.
+    calmer = run_command("- --rounds 50", input: example.replace(`_m": 1.5`, `_m": 1.2`)).stdout
+    expect calmer.contains("Gearbox oil     A2  no calm spell is long enough")
+    expect not calmer.contains("1.40 m")
+
+    // No two turbines are within two minutes of each other, so only one team is out at a time.
+    nearer = example.replace(`"return_minutes": 10`, `"return_minutes": 2`)
+    actions = run_command("- --rounds 50", input: nearer).stdout
+      .lines()
+      .filter_map(line => ["drop off", "pick up"].find_where(action => line.contains(action)))
+    expect actions == [0, 1, 0, 1]
+  })
+}
+
 test "a bad file or command line exits with 2, and prints no plan" with scenarios {
   with_tool(() => {
     expect run_command("x")

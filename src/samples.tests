@@ -3,7 +3,7 @@ import random { Rng }
 import ./clock { Minute }
 import ./day { Boat, Count, Day, Job, Site, Technician }
 import ./sailing { Position, Tenths }
-import ./waves { Sea }
+import ./waves { Metres, Sea }
 
 pub fn at(time: Str) -> Minute { clock.parse(time) else panic("that's a time") }
 
@@ -80,6 +80,13 @@ pub fn random_day(seed: Int, jobs: Size, technicians: Size) -> Day {
     priority: rng.between(1, 3),
   })
 
+  // The limit and the waves move together, so an hour that was rough or at the limit still is.
+  swell = Metres.units(rng.between(-70, 150))
+  made.sea.limit += swell
+  for edit forecast in made.sea.forecast {
+    if edit forecast is some(height) { height += swell }
+  }
+
   made
 }
 
@@ -91,3 +98,54 @@ fn random_skills(chance: F64, edit rng: Rng) -> List<Text> {
 
   skills
 }
+
+// Writes a day as README.md describes its file, with none of the reader's types. Jobs at turbines
+// of one name have to agree on where that is.
+pub fn file_for(day: Day) -> Text {
+  var waves = List<Text>()
+  for hour, forecast in day.sea.forecast {
+    if forecast is some(height) { waves.push("\"{hour.zero_pad(2)}:00\": {height}") }
+  }
+
+  turbines = Set.of(day.jobs.map(work => site_json(work.turbine))).keys()
+  technicians =
+    day.technicians.map(one => "\{\"name\": \"{one.name}\", \"skills\": {skills_json(one.skills)}}")
+  """
+    \{
+      "harbour": {site_json(day.harbour)},
+      "boat": \{
+        "speed_knots": {day.boat.speed},
+        "seats": {day.boat.seats},
+        "transfer_minutes": {day.boat.transfer_minutes}
+      },
+      "leave_after": "{clock.format(day.leave_after)}",
+      "back_by": "{clock.format(day.back_by)}",
+      "return_minutes": {day.return_minutes},
+      "wave_limit_m": {day.sea.limit},
+      "waves_m": \{{waves.reversed().join(", ")}},
+      "turbines": [{turbines.sorted().join(", ")}],
+      "technicians": [{technicians.join(", ")}],
+      "jobs": [{day.jobs.map(job_json).join(", ")}]
+    }
+    """
+}
+
+fn site_json(place: Site) -> Text {
+  Position { east, north } = place.position
+  "\{\"name\": \"{place.name}\", \"east_m\": {east}, \"north_m\": {north}}"
+}
+
+fn job_json(work: Job) -> Text {
+  """
+    \{
+      "name": "{work.name}",
+      "turbine": "{work.turbine.name}",
+      "minutes": {work.minutes},
+      "people": {work.people},
+      "skills": {skills_json(work.skills)},
+      "priority": {work.priority}
+    }
+    """
+}
+
+fn skills_json(skills: [Text]) -> Text { "[" + skills.map(skill => "\"{skill}\"").join(", ") + "]" }
