@@ -46,14 +46,75 @@ data JobEntry {
   priority: Count = 1,
 }
 
-pub fn parse(source: [u8]) -> Day {
-  entry = json.decode_strict<DayEntry>(source) catch e {
+// The check of a plan trusts the Day, so it has to have the file's own limits, times and places.
+spec fn DayEntry.describes(self, day: Day) -> Bool {
+  day.sea.limit == @wave_limit_m
+    and day.return_minutes == @return_minutes
+    and is_forecast(@waves_m, day.sea)
+    and day.boat.speed == @boat.speed_knots
+    and day.boat.seats == @boat.seats
+    and day.boat.transfer_minutes == @boat.transfer_minutes
+    and clock.parse(@leave_after) == day.leave_after
+    and clock.parse(@back_by) == day.back_by
+    and @harbour.describes(day.harbour)
+    and day.technicians.size == @technicians.size
+    and day.jobs.size == @jobs.size
+    and (every id, technician in @technicians { technician.describes(day.technicians[id]) })
+    and every id, job in @jobs { job.describes(day.jobs[id], @turbines) }
+}
+
+// An hour has a forecast just if the file gives it one, and the height is the file's.
+spec fn is_forecast(heights: Map<Text, Height>, sea: Sea) -> Bool {
+  every hour in 0..24 {
+    match sea.forecast[hour] {
+      some(height) => any time, given in heights {
+        clock.parse(time) == hour * 60 and given == height
+      }
+      none => every time, _ in heights { clock.parse(time) != hour * 60 }
+    }
+  }
+}
+
+spec fn SiteEntry.describes(self, site: Site) -> Bool {
+  site.name == @name and site.position.east == @east_m and site.position.north == @north_m
+}
+
+spec fn are_keys(keys: [Text], names: [Text]) -> Bool {
+  keys.size == names.size and every at, name in names { keys[at] == unicode.name_key(name) }
+}
+
+spec fn TechnicianEntry.describes(self, technician: Technician) -> Bool {
+  technician.name == @name and are_keys(technician.skills, @skills)
+}
+
+spec fn JobEntry.describes(self, job: Job, turbines: [SiteEntry]) -> Bool {
+  job.name == @name
+    and job.minutes == @minutes
+    and job.people == @people
+    and job.priority == @priority
+    and are_keys(job.skills, @skills)
+    and is_listed(turbines, unicode.name_key(@turbine), job.turbine)
+}
+
+spec fn is_listed(turbines: [SiteEntry], key: Str, site: Site) -> Bool {
+  any turbine in turbines {
+    unicode.name_key(turbine.name) == key and turbine.describes(site)
+  }
+}
+
+fn decode(source: [u8]) -> DayEntry {
+  json.decode_strict<DayEntry>(source) catch e {
     fail Mistake {
       field: if e.path.is_empty() { "the day" } else { e.path },
       problem: "{e.reason}",
     }
   }
+}
 
+pub fn parse(source: [u8]) -> Day {
+  claim if succeeds { decode(source).describes(result) }
+
+  entry = decode(source)
   leave_after = parse_time("leave_after", entry.leave_after)
   back_by = parse_time("back_by", entry.back_by)
   if back_by <= leave_after {
@@ -86,6 +147,8 @@ fn parse_time(field: Str, text: Str) -> Minute {
 }
 
 fn parse_sea(heights: Map<Text, Height>, limit: Height) -> Sea {
+  claim if succeeds { result.limit == limit and is_forecast(heights, result) }
+
   var sea = Sea { forecast: [none; 24], limit }
   for text, height in heights {
     time = parse_time("waves_m", text)
@@ -101,6 +164,8 @@ fn parse_sea(heights: Map<Text, Height>, limit: Height) -> Sea {
 
 // Returns each name's key, which ignores case and outer spaces. No two may be the same.
 fn distinct_keys(field: Str, names: [Text]) -> List<Text> {
+  claim if succeeds { are_keys(result, names) }
+
   var keys = Set<Text>()
   for index, name in names {
     if not keys.add(unicode.name_key(name)) {
@@ -112,6 +177,10 @@ fn distinct_keys(field: Str, names: [Text]) -> List<Text> {
 }
 
 fn parse_technicians(entries: [TechnicianEntry]) -> List<Technician> {
+  claim if succeeds {
+    result.size == entries.size and every id, entry in entries { entry.describes(result[id]) }
+  }
+
   _ = distinct_keys("technicians", entries.map(entry => entry.name))
   var technicians = List<Technician>()
   for index, entry in entries {
@@ -123,8 +192,15 @@ fn parse_technicians(entries: [TechnicianEntry]) -> List<Technician> {
 }
 
 fn parse_jobs(entries: [JobEntry], turbines: [SiteEntry]) -> List<Job> {
+  claim if succeeds {
+    result.size == entries.size
+      and every id, entry in entries { entry.describes(result[id], turbines) }
+  }
+
   var sites = Map<Text, Site>()
   for index, key in distinct_keys("turbines", turbines.map(turbine => turbine.name)) {
+    invariant every known, site in sites { is_listed(turbines, known, site) }
+
     sites[key] = turbines[index].site()
   }
 
@@ -135,6 +211,9 @@ fn parse_jobs(entries: [JobEntry], turbines: [SiteEntry]) -> List<Job> {
   )
   var jobs = List<Job>()
   for index, entry in entries {
+    invariant jobs.size == index
+    invariant every id in 0..index { entries[id].describes(jobs[id], turbines) }
+
     turbine = sites.get(unicode.name_key(entry.turbine)) else fail Mistake {
       field: "jobs[{index}].turbine",
       problem: "{json.quote(entry.turbine)} isn't one of the turbines",
