@@ -48,5 +48,9 @@ pub fn Day.is_within_return_time(self, boat: Position, turbine: Position) -> Boo
     sailing.can_reach(@boat.speed, @return_minutes, boat, turbine)
   }
 
+  // It only says no if the boat would be late, or have less than a metre to spare.
+  claim result == sailing.can_reach_rounded(@boat.speed, @return_minutes, boat, turbine)
+
+  proof sailing.enough_time(@boat.speed, @return_minutes, boat, turbine)
   @sailing_minutes(boat, turbine) <= @return_minutes
 }

@@ -24,6 +24,14 @@ pub spec fn can_reach(speed: Knots, minutes: Int, from: Position, to: Position) 
   can_cover(speed, minutes, to.east - from.east, to.north - from.north)
 }
 
+// The same, once the distance is rounded up to a whole metre. That is, it's no more than the whole
+// metres that the boat covers in this time.
+pub spec fn can_reach_rounded(speed: Knots, minutes: Int, from: Position, to: Position) -> Bool {
+  minutes >= 0
+    and square(to.east - from.east) + square(to.north - from.north)
+      <= square(1852 * speed.units * minutes / 600)
+}
+
 // The boat can reach `target` in this time from every point of the straight line from `a` to `b`.
 // The point that's `done / whole` of the way along is scaled by `whole`, and so is the time.
 pub spec fn can_reach_throughout(
@@ -64,7 +72,35 @@ pub fn sailing_minutes(speed: Knots, from: Position, to: Position) -> Size {
   claim can_reach(speed, result, from, to)
   claim not can_cover(speed, result - 1, metres_between(from, to), 0)
 
-  (metres_between(from, to) * minutes_per_ten_hours).ceil_div(speed.units * metres_per_mile)
+  metres = metres_between(from, to)
+  minutes = (metres * minutes_per_ten_hours).ceil_div(speed.units * metres_per_mile)
+
+  // Without these steps, the proof takes a long search.
+  proof squares_keep_order(600 * metres, 1852 * speed.units * minutes)
+  prove square(600 * metres) == square(600) * square(metres)
+  minutes
+}
+
+// A time is enough just if it's at least `sailing_minutes`.
+pub proof fn enough_time(speed: Knots, minutes: Int, from: Position, to: Position) {
+  claim (sailing_minutes(speed, from, to) <= minutes) == can_reach_rounded(speed, minutes, from, to)
+  claim if can_reach_rounded(speed, minutes, from, to) { can_reach(speed, minutes, from, to) }
+
+  spec metres = metres_between(from, to)
+  spec covered = 1852 * speed.units * minutes / 600
+  if minutes >= 0 {
+    prove (sailing_minutes(speed, from, to) <= minutes)
+      == (600 * metres <= 1852 * speed.units * minutes)
+    prove (600 * metres <= 1852 * speed.units * minutes) == (metres <= covered)
+    squares_keep_order(metres, covered)
+    if metres > 0 { squares_keep_order(covered, metres - 1) }
+    squares_keep_order(600 * covered, 1852 * speed.units * minutes)
+  }
+}
+
+proof fn squares_keep_order(a: Int, b: Int) {
+  require a >= 0, b >= 0
+  claim (a <= b) == (square(a) <= square(b))
 }
 
 // It's enough to check the two ends of a leg, since a straight line between two points of a circle

@@ -38,8 +38,15 @@ pub fn Sea.is_calm(self, from: Minute, to: Minute) -> Bool {
 pub fn Sea.next_calm_spell(self, earliest: Size, minutes: Size) -> Minute? {
   claim if result is some(start) { earliest <= start and @stays_calm(start, start + minutes) }
 
+  // No spell is passed over, so none means that there isn't one in the rest of the day.
+  claim every start in earliest..=minutes_per_day - minutes {
+    if @stays_calm(start, start + minutes) { result is some(first) and first <= start }
+  }
+
   var start: Int = earliest
   while start + minutes <= minutes_per_day {
+    invariant every earlier in earliest..start { not @stays_calm(earlier, earlier + minutes) }
+
     if @is_calm(start, start + minutes) { return start }
     start = (start / 60 + 1) * 60
   }
@@ -50,6 +57,14 @@ pub fn Sea.next_calm_spell(self, earliest: Size, minutes: Size) -> Minute? {
 // Returns the highest waves that are forecast in this time.
 pub fn Sea.highest(self, from: Minute, to: Minute) -> Height? {
   require from < to
+
+  claim every minute in from..to {
+    if @forecast[minute / 60] is some(height) { result is some(most) and height <= most }
+  }
+
+  claim if result is some(most) {
+    any hour in from / 60..=(to - 1) / 60 { @forecast[hour] == most }
+  }
 
   @forecast[from / 60..to.ceil_div(60)].filter_map(height => height).max()
 }
