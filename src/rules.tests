@@ -58,6 +58,30 @@ test "a wrong head count, a missing seat or a stowaway" {
   expect broken_by((_, p) => p.passengers = [0, 2, 2]) == [:head_count]
 }
 
+test "one person can't be two of a team" {
+  expect broken_by((_, p) => {
+    p.passengers = [0, 1]
+    for index in [0, 3] { p.stops[index].team = [0, 0] }
+    p.stops[3].head_count = 2
+  }) == [:teams]
+}
+
+test "a passenger who isn't a technician, or who boards twice" {
+  expect broken_by((d, _) => d.technicians.truncate(2)) == [:head_count]
+  expect broken_by((d, p) => {
+    d.boat.seats = 4
+    p.passengers.push(1)
+    for index, count in [2, 0, 2, 4] { p.stops[index].head_count = count }
+  }) == [:head_count]
+}
+
+test "a team member who never boarded" {
+  expect broken_by((_, p) => {
+    p.passengers = [0, 1]
+    p.stops[3].head_count = 2
+  }) == [:head_count]
+}
+
 test "one person on two turbines" {
   expect broken_by((d, p) => {
     d.technicians[2].skills = ["gears"]

@@ -4,6 +4,8 @@ import ./plan { Plan, Stop, is_aboard, is_stay }
 import ./rules { Rule }
 import ./sailing
 
+part roll_call
+
 // Only `approve` makes one, and nothing can change it afterward.
 pub type Timetable { pub readonly day: Day, pub readonly plan: Plan }
   claim every rule: Rule { rule.holds(@day, @plan) }

@@ -1,0 +1,138 @@
+// What a timetable guarantees about seats and the head count. These claims don't name the helpers
+// that the rules use, so a slip in one of those can't change them too.
+part of timetable
+
+// One of these stops dropped this person off, and none has picked them up since.
+spec fn is_out(person: Size, stops: [Stop]) -> Bool {
+  any off in 0..stops.size {
+    stops[off].action is :drop_off
+      and stops[off].team.has(person)
+      and every later in off + 1..stops.size {
+        not (stops[later].action is :pick_up and stops[later].team.has(person))
+      }
+  }
+}
+
+// The passengers are so many different technicians, and the boat seats them all.
+pub proof fn everyone_is_seated(timetable: Timetable) {
+  spec passengers = timetable.plan.passengers
+
+  claim passengers.all_distinct(person => person)
+  claim every person in passengers { person < timetable.day.technicians.size }
+  claim passengers.size <= timetable.day.boat.seats
+  claim every stop in timetable.plan.stops { stop.head_count <= timetable.day.boat.seats }
+
+  prove Rule.head_count.holds(timetable.day, timetable.plan)
+}
+
+// After each stop, the count is that of the passengers who aren't on a turbine. It's also the count
+// before the stop, with the team taken off or added.
+pub proof fn head_count_is_exact(timetable: Timetable, at: Size) {
+  spec plan = timetable.plan
+  spec stop = plan.stops[at]
+  spec before = if at == 0 { plan.passengers.size } else { plan.stops[at - 1].head_count }
+
+  require at < plan.stops.size
+
+  claim stop.head_count == plan.passengers.count(person => not is_out(person, plan.stops[..at + 1]))
+  claim stop.head_count == match stop.action {
+    :drop_off => before - stop.team.size
+    :pick_up => before + stop.team.size
+  }
+
+  spec (earlier, so_far, team) = (plan.stops[..at], plan.stops[..at + 1], stop.team)
+  prove Rule.head_count.holds(timetable.day, plan)
+  prove Rule.teams.holds(timetable.day, plan)
+  prove every person in plan.passengers {
+    is_aboard(person, so_far) == not is_out(person, so_far)
+  } by {
+    aboard_unless_out(person, so_far)
+  }
+
+  count_same(
+    plan.passengers,
+    person => is_aboard(person, so_far),
+    person => not is_out(person, so_far),
+  )
+
+  // The whole team changes sides, and nobody else does.
+  prove every person in team { is_aboard(person, earlier) == (stop.action is :drop_off) } by {
+    nobody_crosses_from_elsewhere(timetable, at, person)
+  }
+
+  prove every person in plan.passengers {
+    is_aboard(person, so_far)
+      == if team.has(person) { stop.action is :pick_up } else { is_aboard(person, earlier) }
+  } by {
+    stop_moves_its_team(person, plan.stops, at)
+  }
+
+  everyone_is_seated(timetable)
+  members_are_counted_once(plan.passengers, team)
+  prove before == plan.passengers.count(person => is_aboard(person, earlier))
+  spec (fuller, emptier) = if stop.action is :drop_off {
+    (earlier, so_far)
+  } else {
+    (so_far, earlier)
+  }
+
+  counts_add(
+    plan.passengers,
+    person => is_aboard(person, fuller),
+    person => is_aboard(person, emptier),
+    person => team.has(person),
+  )
+}
+
+proof fn aboard_unless_out(person: Size, stops: [Stop]) {
+  require stops.size <= 1 << 48
+  claim is_aboard(person, stops) == not is_out(person, stops)
+}
+
+proof fn stop_moves_its_team(person: Size, stops: [Stop], at: Size) {
+  require at < stops.size <= 1 << 48
+  claim is_aboard(person, stops[..at + 1])
+    == if stops[at].team.has(person) {
+      stops[at].action is :pick_up
+    } else {
+      is_aboard(person, stops[..at])
+    }
+}
+
+proof fn counts_add(
+  people: [Size],
+  whole: fn(Size) -> Bool,
+  one: fn(Size) -> Bool,
+  other: fn(Size) -> Bool,
+) {
+  require every person in people { Int(whole(person)) == Int(one(person)) + Int(other(person)) }
+  claim people.count(whole) == people.count(one) + people.count(other)
+}
+
+proof fn members_are_counted_once(people: [Size], team: [Size]) {
+  require people.all_distinct(person => person), team.all_distinct(person => person)
+  require every person in team { people.has(person) }
+  claim people.count(person => team.has(person)) == team.size
+
+  spec members = people.filter(person => team.has(person))
+  pigeonhole(members, person => person, team)
+  pigeonhole(team, person => person, members)
+}
+
+// Nobody is dropped off again until they have been fetched from where they were left.
+pub proof fn nobody_is_out_twice(timetable: Timetable, first: Size, second: Size, person: Size) {
+  spec stops = timetable.plan.stops
+
+  require first < second < stops.size
+  require stops[first].action is :drop_off, stops[first].team.has(person)
+  require stops[second].action is :drop_off, stops[second].team.has(person)
+
+  claim any on in first + 1..second {
+    stops[on].action is :pick_up
+      and stops[on].team.has(person)
+      and stops[on].turbine == stops[first].turbine
+  }
+
+  prove Rule.pickups.holds(timetable.day, timetable.plan)
+  prove Rule.head_count.holds(timetable.day, timetable.plan)
+}
