@@ -122,6 +122,19 @@ test "a job that's lost, or both done and left" {
   expect broken_by((_, p) => p.jobs_left.push(each(0, 2, 3))) == [:jobs]
 }
 
+test "a job that's done twice, or that the day doesn't have" {
+  expect broken_by((d, p) => {
+    d.technicians[2].skills = ["gears"]
+    p.stops += [stop(:drop_off, 1, [2], "09:25", 2), stop(:pick_up, 1, [2], "10:05", 3)]
+    p.returns = at("11:00")
+  }) == [:jobs]
+
+  expect broken_by((d, p) => {
+    d.jobs.truncate(1)
+    p.jobs_left = []
+  }) == [:teams]
+}
+
 test "only a plan that keeps the rules becomes a timetable" {
   expect timetable.approve(sample_day(), good_plan()).plan == good_plan()
   expect timetable.approve(
