@@ -1,5 +1,7 @@
+import ./day { Count }
+import ./route { Slot }
 import ./sailing { Position }
-import ./samples { calm_day, job, random_day, technician }
+import ./samples { at, calm_day, job, random_day, technician }
 
 test "a job that needs everyone gives way to two that fit together, unless it matters more" {
   var crowded = calm_day([job(10, 150, 3), job(10, 500, 2), job(12, 510)])
@@ -14,6 +16,87 @@ test "the only seat goes to whoever can do the most jobs" {
   small.technicians.push(technician("Dee", "wiring gears"))
   small.boat.seats = 1
   expect plan_day(small, 100).plan.passengers == [3]
+}
+
+// The next tests follow the order in NOTES.md for plans of equal priority. In each, the better plan
+// is the worse one by the measure that comes next.
+test "more person-minutes of work count before an earlier return" {
+  expect plan_day(calm_day([job(10, 400, 2), job(10, 500, 2)]), 100).plan.jobs_left == [0]
+
+  // Neither the minutes alone nor the people alone decide.
+  expect plan_day(calm_day([job(10, 500, 1), job(10, 300, 3)]), 100).plan.jobs_left == [0]
+  expect plan_day(calm_day([job(10, 300, 3), job(10, 500, 2)]), 100).plan.jobs_left == [0]
+}
+
+test "an earlier return counts before fewer passengers" {
+  // One person could do both in turn, and be back at 14:40.
+  found = plan_day(calm_day([job(10, 200), job(10, 200)]), 100).plan
+  expect found.passengers.size == 2 and found.returns == at("11:10")
+}
+
+// The turbines are too far apart to be occupied together, so the teams don't change the times.
+fn spread_out(skills: [Str; 3], people: [Count; 3]) -> Day {
+  calm_day([0, 1, 2].map(id => job(20 * (id + 1), 60, people[id], skills[id])))
+}
+
+fn teams_by_job(day: Day) -> List<List<PersonId>> {
+  stops = plan_day(day, 100).plan.stops.filter(stop => stop.action is :drop_off)
+  stops.sorted_by(stop => stop.job).map(stop => stop.team)
+}
+
+test "fewer passengers count before fewer different teams" {
+  // Cai could do the first two jobs, but Ann and Bo have to sail for the third.
+  var spread = spread_out(["wiring", "gears", "ropes paint"], [1, 1, 2])
+  spread.technicians = [
+    technician("Ann", "wiring ropes"),
+    technician("Bo", "gears paint"),
+    technician("Cai", "wiring gears"),
+  ]
+  expect teams_by_job(spread) == [[0], [1], [0, 1]]
+}
+
+test "a team is kept together where that costs nothing" {
+  // All three sail. Whoever has the fewest skills would otherwise be taken for the first job.
+  expect teams_by_job(spread_out(["", "wiring gears", ""], [2, 2, 3]))
+    == [[0, 1], [0, 1], [0, 1, 2]]
+}
+
+// Does the first two jobs in the given order, and then the third, which has to wait for the sea.
+fn score_of(order: [JobId; 2], people: [PersonId; 2]) -> [Int; 6] {
+  var waiting = calm_day([job(30, 20), job(40, 20), job(50, 200, 2)])
+  waiting.sea.forecast[12] = 2
+  var made = Route.empty(waiting)
+  made.add(waiting, order[0], Slot { drop_off: 0, pick_up: 0 }, [people[0]])
+  made.add(waiting, order[1], Slot { drop_off: 2, pick_up: 2 }, [people[1]])
+  made.add(waiting, 2, Slot { drop_off: 4, pick_up: 4 }, [0, 1])
+  expect made.timing.returns == at("17:30")
+  score(waiting, made)
+}
+
+test "fewer different teams count before less sailing, which comes last" {
+  expect score_of([1, 0], [0, 0]) > score_of([0, 1], [0, 1])
+  expect score_of([0, 1], [0, 0]) > score_of([1, 0], [0, 0])
+}
+
+test "a route's score is that of the plan that it becomes" (seed: u32) {
+  busy = random_day(seed, 8, 5)
+  found = search(busy, 3)
+  made = found.to_plan(busy)
+  done = made.stops.filter(stop => stop.action is :drop_off)
+  places = [busy.harbour] + made.stops.map(stop => stop.turbine) + [busy.harbour]
+  var under_way = 0
+  for leg in 1..places.size {
+    under_way += minutes_between(busy, places[leg - 1].position, places[leg].position)
+  }
+
+  expect score(busy, found) == [
+    done.sum(stop => busy.jobs[stop.job].priority),
+    done.sum(stop => stop.team.size * busy.jobs[stop.job].minutes),
+    -made.returns,
+    -made.passengers.size,
+    -Set.of(done.map(stop => stop.team.sorted())).size,
+    -under_way,
+  ]
 }
 
 test "any day at all gets a plan that keeps the rules" (any_day: Day) { _ = plan_day(any_day, 5) }
