@@ -25,6 +25,18 @@ pub proof fn everyone_is_seated(timetable: Timetable) {
   prove Rule.head_count.holds(timetable.day, timetable.plan)
 }
 
+pub proof fn every_team_fits_the_boat(timetable: Timetable, at: Size) {
+  spec plan = timetable.plan
+
+  require at < plan.stops.size
+
+  claim plan.stops[at].team.size <= timetable.day.boat.seats
+
+  prove Rule.head_count.holds(timetable.day, plan)
+  every_team_suits_its_job(timetable, at)
+  pigeonhole(plan.stops[at].team, person => person, plan.passengers)
+}
+
 // After each stop, the count is that of the passengers who aren't on a turbine. It's also the count
 // before the stop, with the team taken off or added.
 pub proof fn head_count_is_exact(timetable: Timetable, at: Size) {

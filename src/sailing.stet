@@ -98,6 +98,44 @@ pub proof fn enough_time(speed: Knots, minutes: Int, from: Position, to: Positio
   }
 }
 
+// If the boat can go from `a` to `b` and on to `c` within `total`, it can go straight to `c` too.
+pub proof fn no_detour_is_quicker(
+  speed: Knots,
+  a: Position,
+  first: Int,
+  b: Position,
+  second: Int,
+  c: Position,
+  total: Int,
+) {
+  require can_reach_rounded(speed, first, a, b), can_reach_rounded(speed, second, b, c)
+  require first + second <= total
+  claim can_reach_rounded(speed, total, a, c)
+
+  spec pace = 1852 * speed.units
+  spec (one, other, both) = (pace * first / 600, pace * second / 600, pace * total / 600)
+  scaling_keeps_order(first + second, total, pace)
+  prove one >= 0 and other >= 0 and one + other <= both
+  lengths_add(b.east - a.east, b.north - a.north, one, c.east - b.east, c.north - b.north, other)
+  squares_keep_order(one + other, both)
+}
+
+// The triangle inequality, for offsets that are no longer than `a` and `b`.
+proof fn lengths_add(a_east: Int, a_north: Int, a: Int, b_east: Int, b_north: Int, b: Int) {
+  require a >= 0, square(a_east) + square(a_north) <= square(a)
+  require b >= 0, square(b_east) + square(b_north) <= square(b)
+  claim square(a_east + b_east) + square(a_north + b_north) <= square(a + b)
+
+  spec (dot, cross) = (a_east * b_east + a_north * b_north, a_east * b_north - a_north * b_east)
+  spec (a_squared, b_squared) = (square(a_east) + square(a_north), square(b_east) + square(b_north))
+  prove square(dot) + square(cross) == a_squared * b_squared
+  scaling_keeps_order(a_squared, square(a), b_squared)
+  scaling_keeps_order(b_squared, square(b), square(a))
+  prove square(dot) <= square(a * b)
+  if dot > 0 { squares_keep_order(dot, a * b) }
+  prove dot <= a * b
+}
+
 proof fn squares_keep_order(a: Int, b: Int) {
   require a >= 0, b >= 0
   claim (a <= b) == (square(a) <= square(b))

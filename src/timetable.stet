@@ -4,7 +4,7 @@ import ./plan { Plan, Stop, is_aboard, is_stay }
 import ./rules { Rule }
 import ./sailing
 
-part roll_call, work_done
+part passage, roll_call, work_done
 
 // Only `approve` makes one, and nothing can change it afterward.
 pub type Timetable { pub readonly day: Day, pub readonly plan: Plan }
@@ -111,47 +111,6 @@ pub proof fn stops_are_in_order(timetable: Timetable, earlier: Size, later: Size
 
   prove Rule.sailing.holds(timetable.day, timetable.plan)
   if earlier + 1 < later { stops_are_in_order(timetable, earlier, later - 1) }
-}
-
-spec fn can_sail(day: Day, from: Site, leaves: Int, to: Site, arrives: Int) -> Bool {
-  sailing.can_reach_rounded(day.boat.speed, arrives - leaves, from.position, to.position)
-    and sailing.can_reach(day.boat.speed, arrives - leaves, from.position, to.position)
-}
-
-// The boat is quick enough for the leg to each stop, and the transfer waits for it and gets its
-// time.
-pub proof fn every_stop_can_be_made(timetable: Timetable, at: Size) {
-  spec (day, plan) = (timetable.day, timetable.plan)
-  spec stop = plan.stops[at]
-  spec from = if at == 0 { day.harbour } else { plan.stops[at - 1].turbine }
-  spec leaves = if at == 0 { plan.leaves } else { plan.stops[at - 1].ends }
-
-  require at < plan.stops.size
-
-  claim can_sail(day, from, leaves, stop.turbine, stop.arrives)
-  claim stop.arrives <= stop.starts and stop.ends - stop.starts == day.boat.transfer_minutes
-
-  prove Rule.sailing.holds(day, plan)
-  sailing.enough_time(day.boat.speed, stop.arrives - leaves, from.position, stop.turbine.position)
-}
-
-pub proof fn the_boat_is_home_in_time(timetable: Timetable) {
-  spec (day, plan) = (timetable.day, timetable.plan)
-
-  claim day.leave_after <= plan.leaves and plan.returns <= day.back_by
-  claim if plan.stops.last() is some(last) {
-    can_sail(day, last.turbine, last.ends, day.harbour, plan.returns)
-  }
-
-  prove Rule.sailing.holds(day, plan)
-  if plan.stops.last() is some(last) {
-    sailing.enough_time(
-      day.boat.speed,
-      plan.returns - last.ends,
-      last.turbine.position,
-      day.harbour.position,
-    )
-  }
 }
 
 // Only someone who is aboard steps off, and only someone who isn't steps on.
