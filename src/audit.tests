@@ -12,6 +12,7 @@ data Row {
   starts: Int,
   leaves: Int,
   site: Site,
+  waves: Text,
   aboard: Int,
   action: Text,
   job: Text,
@@ -39,6 +40,7 @@ fn read_rows(day: Day, printed: Str) -> List<Row> {
       starts: times[times.size / 2],
       leaves: times[times.size - 1],
       site: day.jobs.first_where(job => job.turbine.name == cells[3])?.turbine else day.harbour,
+      waves: cells[4],
       aboard: number(cells[5]),
       action: cells[6],
       job: cells[7],
@@ -78,6 +80,7 @@ fn check_legs(day: Day, rows: [Row]) {
   last = rows[rows.size - 1]
   expect day.leave_after <= rows[0].leaves and last.arrives <= day.back_by
   expect rows[0].aboard == rows[0].who.size <= day.boat.seats and last.who == rows[0].who
+  expect rows[0].site == day.harbour and last.site == day.harbour and last.aboard == 0
   for at in 1..rows.size {
     needed = minutes_apart(day, point(rows[at - 1].site), point(rows[at].site))
     expect needed <= F64(rows[at].arrives - rows[at - 1].leaves)
@@ -89,6 +92,8 @@ fn check_transfers(day: Day, rows: [Row]) {
   var aboard = Set.of(rows[0].who), left_at = Map<Text, Text>()
   for row in rows[1..rows.size - 1] {
     expect row.leaves - row.starts == day.boat.transfer_minutes
+    hours = day.sea.forecast[row.starts / 60..(row.leaves - 1) / 60 + 1]
+    expect hours.filter_map(height => height).max() is some(most) and row.waves == "{most} m"
     for name in row.who {
       if row.action == "drop off" {
         expect aboard.swap_remove(name)
@@ -109,6 +114,7 @@ fn check_jobs(day: Day, rows: [Row], left: [List<Text>]) {
   for job in day.jobs {
     calls = rows.filter(row => row.job == job.name)
     expect left.count(cells => cells[0] == job.name) == Int(calls.is_empty())
+    expect left.all(cells => cells[0] != job.name or cells[1] == job.turbine.name)
     if calls.is_empty() { continue }
     expect calls.map(row => row.action) == ["drop off", "pick up"]
     expect calls[0].site == job.turbine and calls[1].starts - calls[0].leaves >= job.minutes
@@ -116,6 +122,19 @@ fn check_jobs(day: Day, rows: [Row], left: [List<Text>]) {
     expect team.size == job.people
     expect job.skills.all(skill => team.any(member => member.skills.has(skill)))
   }
+}
+
+// Just those who have a job sail, the rest are listed as ashore, and the first line adds up.
+fn check_totals(day: Day, rows: [Row], printed: Str) {
+  drop_offs = rows.filter(row => row.action == "drop off")
+  working = Set.of(drop_offs.flat_map(row => row.who))
+  expect Set.of(rows.first()?.who else []) == working
+  expect cells_under("WHO IS WHERE", printed)
+      .filter(cells => cells[2] == "ashore")
+      .map(cells => cells[0])
+    == day.technicians.map(technician => technician.name).filter(name => not working.has(name))
+  expect printed.starts_with("Jobs planned: {drop_offs.size} of {day.jobs.size}. ")
+  expect printed.contains(". Technicians sailing: {working.size} of {day.technicians.size}.\n")
 }
 
 fn check_minute(day: Day, rows: [Row], spells: [Spell], name: Text, minute: Int) {
@@ -147,6 +166,7 @@ test "a printed plan is safe and true in every minute" (seed: u32) {
   printed = report.text(planner.plan_day(day_file.parse(file_for(planned)), 20))
   rows = read_rows(planned, printed)
   check_jobs(planned, rows, cells_under("LEFT FOR ANOTHER DAY", printed))
+  check_totals(planned, rows, printed)
   if rows.is_empty() { return }
   check_legs(planned, rows)
   check_transfers(planned, rows)

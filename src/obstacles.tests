@@ -38,3 +38,37 @@ test "a job on its own is left just when something stands in its way" (seed: u16
   alone = random_day(seed, 1, 3)
   expect planner.plan_day(alone, 0).plan.jobs_left.is_empty() == (find(alone, 0) is :no_room)
 }
+
+test "each reason has its own words" {
+  pair = job(5, 60, 2)
+  expect Obstacle.missing_skill("diving").text(pair) == `nobody has the skill "diving"`
+  expect Obstacle.too_few_technicians.text(pair) == "it needs more technicians than there are"
+  expect Obstacle.too_few_seats.text(pair) == "it needs more people than the boat seats"
+  expect Obstacle.skills_too_spread.text(pair) == "no team of 2 has all of its skills"
+  expect Obstacle.team_not_found.text(pair)
+    == "no team with all of its skills was found, though there may be one"
+  expect Obstacle.day_too_short.text(pair) == "the boat couldn't be back in time"
+  expect Obstacle.sea_too_rough.text(pair) == "no calm spell is long enough"
+  expect Obstacle.no_room.text(pair) == "no room was found for it in this plan"
+}
+
+test "the skills are too spread just when no group of the right size has them all" (seed: u32) {
+  staffed = random_day(seed, 8, 4)
+  for id, work in staffed.jobs {
+    var has_a_team = false
+    for mask in 0..16 {
+      group = [0, 1, 2, 3].filter(person => ((mask >> person) & 1) == 1)
+      skills = group.flat_map(person => staffed.technicians[person].skills)
+      if group.size == work.people and work.skills.all(skill => skills.has(skill)) {
+        has_a_team = true
+      }
+    }
+
+    match find(staffed, id) {
+      :too_few_technicians | :too_few_seats => {}
+      :missing_skill(_) | :skills_too_spread => { expect not has_a_team }
+      :day_too_short | :sea_too_rough | :no_room => { expect has_a_team }
+      :team_not_found => panic("four people take few steps")
+    }
+  }
+}
