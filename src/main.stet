@@ -21,6 +21,16 @@ fn complain(exit_code: u8, message: Str) -> u8 {
 }
 
 fn main() -> u8 {
+  // What's written is the report of an approved timetable, for the very day that was read.
+  claim before io.write_stdout(output) {
+    any day_file.parse(_) returned read {
+      any report.text(approved) returned text { approved.day == read and output == text.bytes }
+    }
+  }
+
+  // Nothing else is printed there but `--help`.
+  claim never uses Stdout except [io.write_stdout, cli.read, cli.report]
+
   options = cli.read<Options>("crewboat") catch e { return cli.report(e) }
   source = io.reader_or_stdin(options.file.path()).read_all() catch e { return complain(2, "{e}") }
   day = day_file.parse(source) catch mistake { return complain(2, "{mistake}") }
