@@ -68,6 +68,7 @@ test "a name stands for one thing" {
   expect complaint(`"name": "F9"`, `"name": "F8"`)
     == `jobs[4].turbine: "F9" isn't one of the turbines`
   expect complaint("Scour survey", "Gearbox oil") == `jobs[6]: "Gearbox oil at A2" is listed twice`
+  expect complaint("Scour survey", "gearbox OIL ") == `jobs[6]: "gearbox OIL at A2" is listed twice`
   expect complaint("Bolt check", "Gearbox oil") == "nothing"
   expect complaint(`"diving"`, `"diving", "diving"`)
     == `jobs[6].skills[1]: "diving" is listed twice`

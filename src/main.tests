@@ -1,5 +1,6 @@
 // These tests run the real main on a simulated machine.
 import server/scenarios { CommandResult, run_command, start_command }
+import ./samples { calm_day, file_for, job }
 
 const example: Str = embed "../examples/day.json"
 const example_plan: Str = embed "../examples/plan.txt"
@@ -28,6 +29,16 @@ test "lower limits in the file change the plan" with scenarios {
       .lines()
       .filter_map(line => ["drop off", "pick up"].find_where(action => line.contains(action)))
     expect actions == [0, 1, 0, 1]
+  })
+}
+
+test "--rounds sets how long to search" with scenarios {
+  // The first plan has the job that needs everyone, and only a search finds the other two.
+  crowded = file_for(calm_day([job(10, 150, 3), job(11, 500, 2), job(12, 510)]))
+  with_tool(() => {
+    expect run_command("- --rounds 0", input: crowded).stdout.starts_with("Jobs planned: 1 of 3.")
+    expect run_command("-", input: crowded).stdout.starts_with("Jobs planned: 2 of 3.")
+    expect run_command("--help").stdout.contains("(3000 by default)")
   })
 }
 

@@ -99,6 +99,16 @@ test "a route's score is that of the plan that it becomes" (seed: u32) {
   ]
 }
 
+// There are more jobs here than one round offers room to.
+test "no job is left that the finished route has room for" (seed: u32) {
+  set_time_limit(120s)
+  backlog = random_day(seed, 60, 4)
+  found = search(backlog, 5)
+  var fuller = copy found, rng = random.new(0)
+  fill(backlog, edit fuller, found.jobs_left(backlog), [0, 1, 2, 3], edit rng)
+  expect fuller.calls == found.calls
+}
+
 test "any day at all gets a plan that keeps the rules" (any_day: Day) { _ = plan_day(any_day, 5) }
 
 // The search doesn't promise the best plan, so these days are fixed.

@@ -35,6 +35,12 @@ test "the boat has to be back in time" {
   expect schedule(short, edit calls) is none
 }
 
+test "the last transfer may end with the day, if there's no way to sail home" {
+  var calls = [Call { action: :drop_off, job: 0 }, Call { action: :pick_up, job: 0 }]
+  expect schedule(calm_day([job(0, 640)]), edit calls)?.returns == at("18:00")
+  expect schedule(calm_day([job(0, 641)]), edit calls) is none
+}
+
 test "the boat waits for the sea in the harbour, and for a team at its turbine" {
   var rough = two_jobs()
   rough.sea.forecast[7] = 2

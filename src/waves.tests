@@ -26,6 +26,12 @@ test "a spell that's too short is passed over" {
   expect two_spells().next_calm_spell(at("07:30"), 181) is none
 }
 
+test "a spell may last until midnight" {
+  sea = Sea { forecast: [some(1); 24], limit: 1 }
+  expect sea.next_calm_spell(at("23:00"), 60) == at("23:00")
+  expect sea.next_calm_spell(at("23:01"), 60) is none
+}
+
 test "the next calm spell is the first there is" (is_rough: [Bool; 24], from: Minute, length: u8) {
   var sea = Sea { forecast: [none; 24], limit: 1 }
   for hour in 0..24 {
