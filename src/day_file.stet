@@ -168,6 +168,9 @@ fn distinct_keys(field: Str, names: [Text]) -> List<Text> {
 
   var keys = Set<Text>()
   for index, name in names {
+    // A Set keeps its keys in the order that they were added.
+    invariant are_keys(keys.keys(), names[..index])
+
     if not keys.add(unicode.name_key(name)) {
       fail Mistake { field: "{field}[{index}]", problem: "{json.quote(name)} is listed twice" }
     }
