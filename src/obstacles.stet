@@ -93,10 +93,10 @@ pub proof fn no_possible_job_is_written_off(possible: Timetable, off: Size) {
   }
 
   timetable.every_team_suits_its_job(possible, off)
-  timetable.everyone_is_seated(possible)
   timetable.every_team_fits_the_boat(possible, off)
   pigeonhole_in_range(stops[off].team, person => person, 0, day.technicians.size)
 
+  // The plan's own drop-off time would do for the job alone, since no route beats a straight line.
   spec person = stops[off].team[0]
   timetable.everyone_is_fetched_safely(possible, off, person)
   prove every on in off + 1..stops.size {
@@ -125,6 +125,4 @@ pub proof fn no_possible_job_is_written_off(possible: Timetable, off: Size) {
       job.turbine.position,
     )
   }
-
-  prove fits_the_sea(day, job, stops[off].starts)
 }

@@ -31,7 +31,6 @@ pub proof fn the_boat_is_home_in_time(timetable: Timetable) {
     can_sail(day, last.turbine, last.ends, day.harbour, plan.returns)
   }
 
-  prove Rule.sailing.holds(day, plan)
   if plan.stops.last() is some(last) {
     sailing.enough_time(
       day.boat.speed,

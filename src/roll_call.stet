@@ -21,8 +21,6 @@ pub proof fn everyone_is_seated(timetable: Timetable) {
   claim every person in passengers { person < timetable.day.technicians.size }
   claim passengers.size <= timetable.day.boat.seats
   claim every stop in timetable.plan.stops { stop.head_count <= timetable.day.boat.seats }
-
-  prove Rule.head_count.holds(timetable.day, timetable.plan)
 }
 
 pub proof fn every_team_fits_the_boat(timetable: Timetable, at: Size) {
@@ -32,7 +30,6 @@ pub proof fn every_team_fits_the_boat(timetable: Timetable, at: Size) {
 
   claim plan.stops[at].team.size <= timetable.day.boat.seats
 
-  prove Rule.head_count.holds(timetable.day, plan)
   every_team_suits_its_job(timetable, at)
   pigeonhole(plan.stops[at].team, person => person, plan.passengers)
 }
@@ -144,7 +141,4 @@ pub proof fn nobody_is_out_twice(timetable: Timetable, first: Size, second: Size
       and stops[on].team.has(person)
       and stops[on].turbine == stops[first].turbine
   }
-
-  prove Rule.pickups.holds(timetable.day, timetable.plan)
-  prove Rule.head_count.holds(timetable.day, timetable.plan)
 }

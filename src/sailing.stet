@@ -87,14 +87,9 @@ pub proof fn enough_time(speed: Knots, minutes: Int, from: Position, to: Positio
   claim if can_reach_rounded(speed, minutes, from, to) { can_reach(speed, minutes, from, to) }
 
   spec metres = metres_between(from, to)
-  spec covered = 1852 * speed.units * minutes / 600
   if minutes >= 0 {
     prove (sailing_minutes(speed, from, to) <= minutes)
       == (600 * metres <= 1852 * speed.units * minutes)
-    prove (600 * metres <= 1852 * speed.units * minutes) == (metres <= covered)
-    squares_keep_order(metres, covered)
-    if metres > 0 { squares_keep_order(covered, metres - 1) }
-    squares_keep_order(600 * covered, 1852 * speed.units * minutes)
   }
 }
 
@@ -117,7 +112,6 @@ pub proof fn no_detour_is_quicker(
   scaling_keeps_order(first + second, total, pace)
   prove one >= 0 and other >= 0 and one + other <= both
   lengths_add(b.east - a.east, b.north - a.north, one, c.east - b.east, c.north - b.north, other)
-  squares_keep_order(one + other, both)
 }
 
 // The triangle inequality, for offsets that are no longer than `a` and `b`.
@@ -126,6 +120,7 @@ proof fn lengths_add(a_east: Int, a_north: Int, a: Int, b_east: Int, b_north: In
   require b >= 0, square(b_east) + square(b_north) <= square(b)
   claim square(a_east + b_east) + square(a_north + b_north) <= square(a + b)
 
+  // The two sides differ by the dot product, which is at most the product of the lengths.
   spec (dot, cross) = (a_east * b_east + a_north * b_north, a_east * b_north - a_north * b_east)
   spec (a_squared, b_squared) = (square(a_east) + square(a_north), square(b_east) + square(b_north))
   prove square(dot) + square(cross) == a_squared * b_squared
@@ -133,7 +128,6 @@ proof fn lengths_add(a_east: Int, a_north: Int, a: Int, b_east: Int, b_north: In
   scaling_keeps_order(b_squared, square(b), square(a))
   prove square(dot) <= square(a * b)
   if dot > 0 { squares_keep_order(dot, a * b) }
-  prove dot <= a * b
 }
 
 proof fn squares_keep_order(a: Int, b: Int) {

@@ -109,7 +109,6 @@ pub proof fn stops_are_in_order(timetable: Timetable, earlier: Size, later: Size
 
   claim stops[earlier].starts < stops[earlier].ends <= stops[later].starts < stops[later].ends
 
-  prove Rule.sailing.holds(timetable.day, timetable.plan)
   if earlier + 1 < later { stops_are_in_order(timetable, earlier, later - 1) }
 }
 

@@ -45,6 +45,7 @@ pub fn Sea.next_calm_spell(self, earliest: Size, minutes: Size) -> Minute? {
 
   var start: Int = earliest
   while start + minutes <= minutes_per_day {
+    // A later start in the same hour would still take in the rough hour that ruled out this one.
     invariant every earlier in earliest..start { not @stays_calm(earlier, earlier + minutes) }
 
     if @is_calm(start, start + minutes) { return start }

@@ -61,8 +61,5 @@ pub proof fn every_job_is_done_once_or_left(timetable: Timetable, job: Size) {
     times_left == 0
   }
 
-  prove Rule.jobs.holds(timetable.day, plan)
   prove if job < timetable.day.jobs.size { drop_offs == pick_ups and drop_offs + times_left == 1 }
-  count_range(plan.stops, stop => stop.job == job and stop.action is :drop_off)
-  count_range(plan.stops, stop => stop.job == job and stop.action is :pick_up)
 }
