@@ -38,4 +38,6 @@
   Two jobs may share a name if they're at different turbines.
 - A job that can't be done, as when nobody has its skill, is left for another day and isn't an error.
   An unknown turbine or field is an error.
+- "No calm spell is long enough" counts only the time in which the boat could be at that turbine,
+  given `leave_after`, `back_by` and the passage each way. The spell has to cover both transfers too.
 - Wave heights have at most two decimal places and the speed one. More are refused, and not rounded.

@@ -47,19 +47,37 @@ It finds a good plan, though not always the best. [NOTES.md](NOTES.md) has the f
 
 ## How far to trust it
 **Checked on every run.** The search isn't proved. Its plan is checked against the seven rules of
-NOTES.md (src/rules.stet), and if it broke one, the program would stop and print no plan. That check
-includes a roll call for the head count at every stop.
+NOTES.md (src/rules.stet), and if it broke one, the program would stop and print no plan. It's proved
+that the report is only printed for a plan that has passed, for the day that was read.
 
-**Proved** of any plan that passes that check (src/timetable.stet):
-- Everyone dropped off is later picked up from the same turbine, and the boat sails home with as many
-  as it took out. Only someone aboard steps off, and only someone who's out steps on.
-- Every minute of every transfer, and of every stay on a turbine, has a forecast within the limit.
-- From a drop-off to its pickup, the boat is within the return time of that turbine at every point of
-  every straight leg, and not just at the stops.
+**Proved** of any plan that passes that check (src/timetable.stet and its parts), rule by rule:
+1. Everyone dropped off is later picked up from the same turbine, and the boat sails home with as many
+   as it took out.
+2. At every stop, the head count is the number of passengers who aren't on a turbine, and it changes
+   by just the size of the team. Only someone aboard steps off, and only someone who's out steps on.
+   The passengers are all different technicians, and are no more than the seats.
+3. Every minute of every transfer, and of every stay on a turbine, has a forecast within the limit.
+4. From a drop-off to its pickup, the boat is within the return time of that turbine at every point of
+   every straight leg, and not just at the stops.
+5. Every leg can be sailed at the boat's speed. Each transfer begins once the boat is there, and gets
+   its time. The boat leaves and returns within the hours given.
+6. Each team goes to its job's turbine, has as many different people as the job needs, and has each
+   of its skills. None of them is fetched before the job has had all its minutes.
+7. Each job has one drop-off and one pickup, or has no stop and is listed once for another day.
 
-It's also proved that the time allowed for a leg is enough to sail it at the boat's speed.
+**Also proved:**
+- The day that's planned has the file's own wave limit, forecast, return time, hours, boat, places,
+  technicians and jobs (src/day_file.stet). This starts from the decoded JSON. Decoding it, reading
+  a time such as 07:30, and which files are accepted are only tested.
+- If a job is left for want of a skill, technicians, seats, time or a calm spell, that reason is true,
+  and no plan that passes the check could have done the job (src/obstacles.stet). "No team of 2 has
+  all of its skills" is only tested, and "no room was found" doesn't say that there's none.
+- The search for a calm spell finds the first that there is. A turbine only counts as beyond the
+  return time if it is, once the distance is rounded up to a whole metre.
 
-**Only tested:** reading the file, the printed text (including who is where, and why a job is left),
-that the check is right about seats, teams, work time, leg times and the list of jobs, that the search
-passes the check, and how good its plans are. One test follows printed plans minute by minute, and
-another compares the search with an exhaustive one on small days.
+**Only tested:**
+- The printed text, including who is where. A test writes random days as files, and follows their
+  printed plans minute by minute.
+- That the search's plan passes the check, and that the check refuses no good plan.
+- How good the plans are. One test compares their total priority with an exhaustive search's on small
+  days. Others cover each step of the order in NOTES.md for plans of equal priority.
