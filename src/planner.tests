@@ -109,6 +109,16 @@ test "no job is left that the finished route has room for" (seed: u32) {
   expect fuller.calls == found.calls
 }
 
+test "when a long job gives way, its room goes to all the jobs that fit" {
+  var quick = calm_day([job(1, 655, 3)] + List.filled(40, job(1, 1)))
+  quick.boat.transfer_minutes = 1
+  quick.jobs[0].priority = 2
+
+  // However soon the search stops, it's the long job or all of the short ones.
+  left = [0, 1, 2, 3, 4, 5].map(rounds => plan_day(quick, rounds).plan.jobs_left.size)
+  expect Set.of(left).keys() == [40, 1]
+}
+
 test "any day at all gets a plan that keeps the rules" (any_day: Day) { _ = plan_day(any_day, 5) }
 
 // The search doesn't promise the best plan, so these days are fixed.
