@@ -78,6 +78,13 @@ pub fn sailing_minutes(speed: Knots, from: Position, to: Position) -> Size {
   // Without these steps, the proof takes a long search.
   proof squares_keep_order(600 * metres, 1852 * speed.units * minutes)
   prove square(600 * metres) == square(600) * square(metres)
+
+  // And these show that a minute less falls short.
+  prove 1852 * speed.units * (minutes - 1) < 600 * metres
+  proof if minutes > 0 {
+    squares_keep_order(600 * metres, 1852 * speed.units * (minutes - 1))
+  }
+
   minutes
 }
 
