@@ -75,9 +75,8 @@ pub fn sailing_minutes(speed: Knots, from: Position, to: Position) -> Size {
   metres = metres_between(from, to)
   minutes = (metres * minutes_per_ten_hours).ceil_div(speed.units * metres_per_mile)
 
-  // Without these steps, the proof takes a long search.
+  // Without this step, the proof takes a long search.
   proof squares_keep_order(600 * metres, 1852 * speed.units * minutes)
-  prove square(600 * metres) == square(600) * square(metres)
 
   // And these show that a minute less falls short.
   prove 1852 * speed.units * (minutes - 1) < 600 * metres
@@ -116,6 +115,8 @@ pub proof fn no_detour_is_quicker(
 
   spec pace = 1852 * speed.units
   spec (one, other, both) = (pace * first / 600, pace * second / 600, pace * total / 600)
+
+  // Rounding each leg down to a whole metre loses at least as much as rounding their total does.
   scaling_keeps_order(first + second, total, pace)
   prove one >= 0 and other >= 0 and one + other <= both
   lengths_add(b.east - a.east, b.north - a.north, one, c.east - b.east, c.north - b.north, other)
