@@ -114,3 +114,12 @@ test "a misspelled field or broken JSON is refused" {
   expect complaint("2.1", "2.1,")
     == "the day: must be JSON, but has a syntax error at line 11, column 3"
 }
+
+test "two jobs are different if their names and turbines only run together alike" {
+  changed = example
+    .replace(`"B3"`, `"B"`)
+    .replace(`"F9"`, `"A at B"`)
+    .replace("Yaw sensor", "Check at A")
+    .replace("Bolt check", "Check")
+  expect parse(changed).jobs.size == 7
+}
