@@ -1,4 +1,4 @@
-import ./samples { file_for, random_day }
+import ./samples { calm_day, file_for, random_day }
 
 const example: Str = embed "../examples/day.json"
 
@@ -122,4 +122,21 @@ test "two jobs are different if their names and turbines only run together alike
     .replace("Yaw sensor", "Check at A")
     .replace("Bolt check", "Check")
   expect parse(changed).jobs.size == 7
+}
+
+test "two jobs are refused just if they share both a name and a turbine" {
+  // The names are made of whatever might be used to join two into one key.
+  joint = each("", " ", " at ", ", ", "/", ":")
+  names: List<Text> = ["A", "A{joint}A", "A{joint}A{joint}A"]
+  var written = calm_day([samples.job(1, 60), samples.job(1, 60)])
+  for edit job in written.jobs {
+    job.name = names[each(0..3)]
+    job.turbine.name = names[each(0..3)]
+  }
+
+  if written.jobs[0] == written.jobs[1] {
+    expect parse(file_for(written)) fails Mistake { field: "jobs[1]", .. }
+  } else {
+    expect parse(file_for(written)) == written
+  }
 }
