@@ -162,6 +162,10 @@ fn parse_sea(heights: Map<Text, Height>, limit: Height) -> Sea {
   sea
 }
 
+fn listed_twice(field: Str, index: Int, name: Str) -> Mistake {
+  Mistake { field: "{field}[{index}]", problem: "{json.quote(name)} is listed twice" }
+}
+
 // Returns each name's key, which ignores case and outer spaces. No two may be the same.
 fn distinct_keys(field: Str, names: [Text]) -> List<Text> {
   claim if succeeds { are_keys(result, names) }
@@ -171,9 +175,7 @@ fn distinct_keys(field: Str, names: [Text]) -> List<Text> {
     // A Set keeps its keys in the order that they were added.
     invariant are_keys(keys.keys(), names[..index])
 
-    if not keys.add(unicode.name_key(name)) {
-      fail Mistake { field: "{field}[{index}]", problem: "{json.quote(name)} is listed twice" }
-    }
+    if not keys.add(unicode.name_key(name)) { fail listed_twice(field, index, name) }
   }
 
   keys.keys()
@@ -194,6 +196,17 @@ fn parse_technicians(entries: [TechnicianEntry]) -> List<Technician> {
   technicians
 }
 
+// A job is known by its name and its turbine together, since many turbines get the same service.
+fn check_jobs_differ(entries: [JobEntry]) {
+  var keys = Set<(Text, Text)>()
+  for index, entry in entries {
+    if not keys.add((unicode.name_key(entry.name), unicode.name_key(entry.turbine))) {
+      name = "{unicode.trim(entry.name)} at {unicode.trim(entry.turbine)}"
+      fail listed_twice("jobs", index, name)
+    }
+  }
+}
+
 fn parse_jobs(entries: [JobEntry], turbines: [SiteEntry]) -> List<Job> {
   claim if succeeds {
     result.size == entries.size
@@ -207,11 +220,7 @@ fn parse_jobs(entries: [JobEntry], turbines: [SiteEntry]) -> List<Job> {
     sites[key] = turbines[index].site()
   }
 
-  // A job is known by its name and its turbine together, since many turbines get the same service.
-  _ = distinct_keys(
-    "jobs",
-    entries.map(entry => "{unicode.trim(entry.name)} at {unicode.trim(entry.turbine)}"),
-  )
+  check_jobs_differ(entries)
   var jobs = List<Job>()
   for index, entry in entries {
     invariant jobs.size == index
