@@ -140,3 +140,10 @@ test "two jobs are refused just if they share both a name and a turbine" {
     expect parse(file_for(written)) == written
   }
 }
+
+test "a character that can't be seen doesn't make a new name" {
+  expect complaint("Gus", `Ann\u200b`) == "technicians[6]: \"Ann\u{200b}\" is listed twice"
+  expect complaint("Gus", `\u200b`)
+    == "technicians[6].name: must be one line of text that isn't blank"
+  expect parse(example.replace(`["high voltage"]`, `["high\u00a0voltage"]`)) == parse(example)
+}
