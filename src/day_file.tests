@@ -147,3 +147,27 @@ test "a character that can't be seen doesn't make a new name" {
     == "technicians[6].name: must be one line of text that isn't blank"
   expect parse(example.replace(`["high voltage"]`, `["high\u00a0voltage"]`)) == parse(example)
 }
+
+test "every kind of space is a space, and what's invisible is nothing" {
+  for code in u32(0)..0x11_0000 {
+    c = Char.of(code) else continue
+    if not (c.is_space() or unicode.is_default_ignorable(c)) { continue }
+    looks_like = if c.is_space() { " " } else { "" }
+    expect complaint(`"Gus"`, json.quote("{c} {c}")).ends_with("isn't blank")
+
+    twins = example
+      .replace(`"Ann"`, json.quote("Jo{looks_like}Ann"))
+      .replace(`"Gus"`, json.quote("{c}Jo{c}{c}Ann{c}"))
+    if c.is_unsafe_to_print() {
+      expect parse(twins) fails Mistake { field: "technicians[6].name", .. }
+      continue
+    }
+
+    expect parse(twins) fails Mistake { field: "technicians[6]", .. }
+    expect complaint("Scour survey", "Gearbox {c}oil").ends_with("is listed twice")
+    pasted = example
+      .replace(`["high voltage"]`, "[\"high {c}voltage\"]")
+      .replace(`"turbine": "A2"`, "\"turbine\": \"{c}A2\"")
+    expect parse(pasted) == parse(example)
+  }
+}
