@@ -34,8 +34,9 @@
 - Of two plans with the same total priority, the better has more person-minutes of work, then an
   earlier return, then fewer passengers, then fewer different teams, and then less sailing.
 - The same file and `--rounds` always give the same plan.
-- Names and skills are compared without regard to case or outer spaces, and none may be listed twice.
-  Two jobs may share a name if they're at different turbines.
+- Names and skills are compared without regard to case, outer spaces or invisible characters, and any
+  run of spaces of any kind counts as one. None may be listed twice, but two jobs may share a name if
+  they're at different turbines.
 - A job that can't be done, as when nobody has its skill, is left for another day and isn't an error.
   An unknown turbine or field is an error.
 - "No calm spell is long enough" counts only the time in which the boat could be at that turbine,

@@ -16,8 +16,15 @@ Mistake is Shown {
 type Name = Text where is_name(it), "must be one line of text that isn't blank"
 
 fn is_name(text: Str) -> Bool {
-  not unicode.trim(text).is_empty()
+  not name_key(text).is_empty()
     and not text.chars.any(c => c.is_unsafe_to_print() or c is '\n' | '\t')
+}
+
+// Two names are the same if they differ only in case, in spacing or in characters that can't be
+// seen, which pasted text often has.
+fn name_key(name: Str) -> Text {
+  visible = Text.from_chars(name.chars.filter(c => not unicode.is_default_ignorable(c)))
+  unicode.name_key(unicode.words(visible).join(" "))
 }
 
 data DayEntry is Json {
@@ -80,7 +87,7 @@ spec fn SiteEntry.describes(self, site: Site) -> Bool {
 }
 
 spec fn are_keys(keys: [Text], names: [Text]) -> Bool {
-  keys.size == names.size and every at, name in names { keys[at] == unicode.name_key(name) }
+  keys.size == names.size and every at, name in names { keys[at] == name_key(name) }
 }
 
 spec fn TechnicianEntry.describes(self, technician: Technician) -> Bool {
@@ -93,13 +100,11 @@ spec fn JobEntry.describes(self, job: Job, turbines: [SiteEntry]) -> Bool {
     and job.people == @people
     and job.priority == @priority
     and are_keys(job.skills, @skills)
-    and is_listed(turbines, unicode.name_key(@turbine), job.turbine)
+    and is_listed(turbines, name_key(@turbine), job.turbine)
 }
 
 spec fn is_listed(turbines: [SiteEntry], key: Str, site: Site) -> Bool {
-  any turbine in turbines {
-    unicode.name_key(turbine.name) == key and turbine.describes(site)
-  }
+  any turbine in turbines { name_key(turbine.name) == key and turbine.describes(site) }
 }
 
 fn decode(source: [u8]) -> DayEntry {
@@ -166,7 +171,7 @@ fn listed_twice(field: Str, index: Int, name: Str) -> Mistake {
   Mistake { field: "{field}[{index}]", problem: "{json.quote(name)} is listed twice" }
 }
 
-// Returns each name's key, which ignores case and outer spaces. No two may be the same.
+// Returns each name's key. No two may be the same.
 fn distinct_keys(field: Str, names: [Text]) -> List<Text> {
   claim if succeeds { are_keys(result, names) }
 
@@ -175,7 +180,7 @@ fn distinct_keys(field: Str, names: [Text]) -> List<Text> {
     // A Set keeps its keys in the order that they were added.
     invariant are_keys(keys.keys(), names[..index])
 
-    if not keys.add(unicode.name_key(name)) { fail listed_twice(field, index, name) }
+    if not keys.add(name_key(name)) { fail listed_twice(field, index, name) }
   }
 
   keys.keys()
@@ -200,7 +205,7 @@ fn parse_technicians(entries: [TechnicianEntry]) -> List<Technician> {
 fn check_jobs_differ(entries: [JobEntry]) {
   var keys = Set<(Text, Text)>()
   for index, entry in entries {
-    if not keys.add((unicode.name_key(entry.name), unicode.name_key(entry.turbine))) {
+    if not keys.add((name_key(entry.name), name_key(entry.turbine))) {
       name = "{unicode.trim(entry.name)} at {unicode.trim(entry.turbine)}"
       fail listed_twice("jobs", index, name)
     }
@@ -226,7 +231,7 @@ fn parse_jobs(entries: [JobEntry], turbines: [SiteEntry]) -> List<Job> {
     invariant jobs.size == index
     invariant every id in 0..index { entries[id].describes(jobs[id], turbines) }
 
-    turbine = sites.get(unicode.name_key(entry.turbine)) else fail Mistake {
+    turbine = sites.get(name_key(entry.turbine)) else fail Mistake {
       field: "jobs[{index}].turbine",
       problem: "{json.quote(entry.turbine)} isn't one of the turbines",
     }
