@@ -35,3 +35,9 @@ test "a moment aboard between two jobs at one turbine isn't listed" {
       Cai  all day      ashore
       """)
 }
+
+test "a name with a comma isn't taken for two people" {
+  var pair = calm_day([job(5, 60, 2, "wiring gears")])
+  pair.technicians[0].name = "Lee, Ann"
+  expect report_for(pair).contains("drop off  Work  \"Lee, Ann\", Bo\n")
+}
