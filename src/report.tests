@@ -1,5 +1,5 @@
 import ./planner
-import ./samples { calm_day, job, site }
+import ./samples { calm_day, job, technician }
 
 fn report_for(day: Day) -> Text { text(planner.plan_day(day, 0)) }
 
@@ -40,4 +40,23 @@ test "a name with a comma isn't taken for two people" {
   var pair = calm_day([job(5, 60, 2, "wiring gears")])
   pair.technicians[0].name = "Lee, Ann"
   expect report_for(pair).contains("drop off  Work  \"Lee, Ann\", Bo\n")
+}
+
+test "no two lists of people are printed alike" {
+  var crew = calm_day([])
+  crew.technicians = [technician("A")]
+  for start in ["A", `"A`, `\"A`, "A,", "A, A", `"A, A`, "A; A"] {
+    for end in ["", `"`, `\`, `""`] { crew.technicians.push_unique(technician(start + end)) }
+  }
+
+  var printed = Set<Text>()
+  for first in 0..crew.technicians.size {
+    expect printed.add(names(crew, [first]))
+    for second in 0..crew.technicians.size {
+      expect printed.add(names(crew, [first, second]))
+      for third in 0..crew.technicians.size {
+        expect printed.add(names(crew, [first, second, third]))
+      }
+    }
+  }
 }
