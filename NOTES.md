@@ -37,6 +37,7 @@
 - Names and skills are compared without regard to case, outer spaces or invisible characters, and any
   run of spaces of any kind counts as one. None may be listed twice, but two jobs may share a name if
   they're at different turbines.
+- In the timetable's *Who* column, a name that has a comma or a double quote is put in quotes.
 - A job that can't be done, as when nobody has its skill, is left for another day and isn't an error.
   An unknown turbine or field is an error.
 - "No calm spell is long enough" counts only the time in which the boat could be at that turbine,

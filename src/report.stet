@@ -1,4 +1,5 @@
 // Writes a timetable out for the coordinator.
+import json
 import unicode
 import ./clock
 import ./day { Day, PersonId }
@@ -109,5 +110,10 @@ fn job_rows(day: Day, plan: Plan) -> List<List<Text>> {
 }
 
 fn names(day: Day, people: [PersonId]) -> Text {
-  people.map(person => day.technicians[person].name).join(", ")
+  people.map(person => as_list_item(day.technicians[person].name)).join(", ")
+}
+
+// Without quotes, "Lee, Ann" would read as two people.
+fn as_list_item(name: Str) -> Text {
+  if name.has(',') or name.has('"') { json.quote(name) } else { name }
 }
