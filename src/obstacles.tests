@@ -72,3 +72,19 @@ test "the skills are too spread just when no group of the right size has them al
     }
   }
 }
+
+test "four specialists who are a job's only team are found on a long roster" {
+  var large = calm_day([job(5, 60, 4, "s0 s1 s2 s3 s4 s5 s6 s7 rare0 rare1 rare2 rare3")])
+  large.boat.seats = 12
+  for a in 0..8 {
+    for b in 0..a {
+      for c in 0..b { large.technicians.push(technician("Any", "s{a} s{b} s{c}")) }
+    }
+  }
+
+  for id in 0..4 {
+    large.technicians.push(technician("Any", "s{id} s{id + 4} rare{id}"))
+  }
+
+  expect planner.plan_day(large, 0).plan.jobs_left == []
+}
