@@ -1,3 +1,4 @@
+import random
 import ./planner
 import ./samples { at, calm_day, job, random_day, technician }
 
@@ -84,6 +85,24 @@ test "four specialists who are a job's only team are found on a long roster" {
 
   for id in 0..4 {
     large.technicians.push(technician("Any", "s{id} s{id + 4} rare{id}"))
+  }
+
+  expect planner.plan_day(large, 0).plan.jobs_left == []
+}
+
+// The search for a team has a limit, so these days are fixed.
+test "a job with a dozen skills is planned if any team on a roster of 60 has them" {
+  var rng = random.new(each(0..300)), large = calm_day([job(5, 60, rng.between(2, 6))])
+  large.boat.seats = 12
+  large.technicians = List.filled(60, technician("Any"))
+  team = rng.sample(List.filled_by(60, person => person), large.jobs[0].people)
+  for skill in 0..12 {
+    share = if rng.chance(0.3) { 0.05 } else { 0.5 }
+    member = team[rng.below(team.size)]
+    large.jobs[0].skills.push("s{skill}")
+    for person, edit one in large.technicians {
+      if person == member or rng.chance(share) { one.skills.push("s{skill}") }
+    }
   }
 
   expect planner.plan_day(large, 0).plan.jobs_left == []
