@@ -25,8 +25,10 @@ pub fn form(
   if candidates.size - unseated + min(unseated, spare_seats) < job.people { return :impossible }
 
   specialists = specialists_for(day, job, candidates)
-  skills = List.filled_by(job.skills.size, skill => skill)
-  if not skills.all(skill => specialists.any(one => one.has_skill[skill])) { return :impossible }
+
+  // The rarest skills come first, since those who have them often bring the common ones too.
+  holders = List.filled_by(job.skills.size, skill => specialists.count(one => one.has_skill[skill]))
+  skills = List.filled_by(job.skills.size, skill => skill).sorted_by(skill => holders[skill])
 
   var search = Search { people: job.people, spare_seats, steps_left: steps }
   if not search.cover(skills, specialists) {
