@@ -18,6 +18,14 @@ test "the only seat goes to whoever can do the most jobs" {
   expect plan_day(small, 100).plan.passengers == [3]
 }
 
+test "a specialist sails in place of someone whose jobs they can do too" {
+  var routine = calm_day(List.filled(21, job(10, 10, 2)) + [job(10, 15, 2, "wiring")])
+  routine.technicians = [technician("Ann", "wiring"), technician("Bo"), technician("Cai")]
+  routine.boat.seats = 2
+  routine.boat.transfer_minutes = 3
+  expect plan_day(routine, 100).plan.jobs_left == []
+}
+
 // The next tests follow the order in NOTES.md for plans of equal priority. In each, the better plan
 // is the worse one by the measure that comes next.
 test "more person-minutes of work count before an earlier return" {
