@@ -26,6 +26,26 @@ test "a specialist sails in place of someone whose jobs they can do too" {
   expect plan_day(routine, 100).plan.jobs_left == []
 }
 
+test "a crew that can do every job loses none when less skilled people join the roster" (
+  seed: u32,
+) {
+  var rng = random.new(seed), easy = calm_day([])
+  seats = rng.between(1, 4)
+  easy.boat.seats = seats
+  easy.boat.transfer_minutes = 2
+  easy.technicians = List.filled_by(seats, id => technician("Any", "basic s{id}"))
+  easy.jobs = List.filled_by(rng.between(0, 24), _ => job(10, 5, rng.between(1, seats), "basic"))
+  for _ in 0..4 {
+    people = rng.between(1, seats)
+    skills = rng.sample(List.filled_by(seats, id => "s{id}"), rng.between(1, people))
+    easy.jobs.push(job(10, 30, people, skills.join(" ")))
+  }
+
+  easy.technicians.grow_by(rng.between(0, 6), technician("Any", "basic"))
+  rng.shuffle(edit easy.technicians)
+  expect plan_day(easy, rng.between(0, 2)).plan.jobs_left == []
+}
+
 // The next tests follow the order in NOTES.md for plans of equal priority. In each, the better plan
 // is the worse one by the measure that comes next.
 test "more person-minutes of work count before an earlier return" {
