@@ -1,7 +1,8 @@
-// Fits one more job into a route, without changing the order or the teams of the others.
+// Fits one more job into a route, without changing the order of the others.
 import random { Rng }
 import ./day { Day, JobId, PersonId }
 import ./route { Call, Route, Slot, Timing }
+import ./stand_ins
 import ./teams { Candidate }
 
 // Every pair of gaps is timed on a route of up to 40 calls. On a longer one, only a sample is, so
@@ -12,14 +13,47 @@ const work_per_job = 41 * 41 * 41
 // to another of the same stretch.
 data Gap { index: Size, stretch: Size }
 
-data Choice { slot: Slot, timing: Timing, team: List<PersonId> }
+data Choice<T> { slot: Slot, timing: Timing, staffing: T }
 
 // Adds the job where it gets the boat home soonest, or leaves the route alone if it doesn't fit.
 // Its team is drawn from those who already sail, and then from the rest, each in the order of
 // `roster`.
 pub fn add_if_it_fits(day: Day, edit route: Route, job: JobId, roster: [PersonId], edit rng: Rng) {
+  choice = best_choice(day, route, job, edit rng, slot => team_for(day, route, job, slot, roster))
+    else return
+  route.add(day, job, choice.slot, choice.staffing)
+}
+
+// Adds a job whose specialists have no seats, if they can stand in for passengers in the other
+// jobs.
+pub fn add_with_stand_ins(
+  day: Day,
+  edit route: Route,
+  job: JobId,
+  roster: [PersonId],
+  edit rng: Rng,
+) {
+  choice = best_choice(
+    day,
+    route,
+    job,
+    edit rng,
+    slot => with_stand_ins(day, copy route, job, slot, roster),
+  ) else return
+  route = choice.staffing
+}
+
+// Of the slots that fit in the day and that `staff` finds people for, this gets the boat home
+// soonest.
+fn best_choice<T>(
+  day: Day,
+  route: Route,
+  job: JobId,
+  edit rng: Rng,
+  staff: fn(Slot) -> T?,
+) -> Choice<T>? {
   gaps = gaps_to_try(open_gaps(day, route, job), route.calls.size, edit rng)
-  var best: Choice? = none, scratch = List<Call>()
+  var best: Choice<T>? = none, scratch = List<Call>()
   for first, from in gaps {
     for to in gaps[first..] {
       if to.stretch != from.stretch { break }
@@ -28,12 +62,12 @@ pub fn add_if_it_fits(day: Day, edit route: Route, job: JobId, roster: [PersonId
       if best is some(rival) and rival.timing <= timing { continue }
 
       // A later pickup can only leave fewer people free.
-      team = team_for(day, route, job, slot, roster) else break
-      best = Choice { slot, timing, team }
+      staffing = staff(slot) else break
+      best = Choice { slot, timing, staffing }
     }
   }
 
-  if best is some(choice) { route.add(day, job, choice.slot, choice.team) }
+  best
 }
 
 // A gap is open if enough people could be aboard, and no occupied turbine is too far from the
@@ -74,7 +108,42 @@ fn gaps_to_try(take gaps: List<Gap>, calls: Size, edit rng: Rng) -> List<Gap> {
   rng.sample(gaps[..last], affordable).sorted_by(gap => gap.index) + [gaps[last]]
 }
 
+// Swaps people in from ashore until the job has a team, and returns the route with the job added.
+fn with_stand_ins(
+  day: Day,
+  take route: Route,
+  job: JobId,
+  slot: Slot,
+  roster: [PersonId],
+) -> Route? {
+  candidates = candidates_for(day, route, slot, roster)
+  var free = candidates.filter(one => not one.needs_seat).map(one => one.person)
+  for joiner in candidates.filter(one => one.needs_seat).map(one => one.person) {
+    leaver = stand_ins.who_gives_way(day, route, day.jobs[job], free, joiner) else continue
+    route.hand_over(leaver, joiner)
+    free.retain(person => person != leaver)
+    free.push(joiner)
+
+    team = team_for(day, route, job, slot, roster) else continue
+    route.add(day, job, slot, team)
+    return route
+  }
+
+  none
+}
+
 fn team_for(day: Day, route: Route, job: JobId, slot: Slot, roster: [PersonId]) -> List<PersonId>? {
+  candidates = candidates_for(day, route, slot, roster)
+  seats_taken = day.technicians.size - candidates.count(one => one.needs_seat)
+  :formed(team) =
+    teams.form(day, day.jobs[job], candidates, day.boat.seats - seats_taken) else return none
+  team
+}
+
+// The passengers who are free throughout the slot, and then everyone who is ashore.
+fn candidates_for(day: Day, route: Route, slot: Slot, roster: [PersonId]) -> List<Candidate> {
+  require roster.size == day.technicians.size
+
   var is_busy = List.filled(day.technicians.size, false)
   var has_seat = List.filled(day.technicians.size, false)
   for index, call in route.calls {
@@ -96,7 +165,5 @@ fn team_for(day: Day, route: Route, job: JobId, slot: Slot, roster: [PersonId]) 
     }
   }
 
-  spare_seats = day.boat.seats - has_seat.count(is_taken => is_taken)
-  :formed(team) = teams.form(day, day.jobs[job], candidates, spare_seats) else return none
-  team
+  candidates
 }

@@ -40,6 +40,7 @@ fn search(day: Day, rounds: Size) -> Route {
 
   // A round offers room to only some of the jobs, so this offers it to them all.
   fill(day, edit best, jobs, least_skilled_first(day), edit rng)
+  seat_specialists(day, edit best, jobs, edit rng)
   best
 }
 
@@ -57,6 +58,19 @@ fn fill(day: Day, edit route: Route, jobs: [JobId], roster: [PersonId], edit rng
     if not route.teams.has(job) {
       insertion.add_if_it_fits(day, edit route, job, roster, edit rng)
     }
+  }
+}
+
+// A round only frees a seat by taking out all of a passenger's jobs, which seldom happens if they
+// have many. So this hands such seats to specialists, wherever that gets another job done.
+fn seat_specialists(day: Day, edit route: Route, jobs: [JobId], edit rng: Rng) {
+  roster = least_skilled_first(day)
+  for job in jobs {
+    if route.teams.has(job) { continue }
+    insertion.add_with_stand_ins(day, edit route, job, roster, edit rng)
+
+    // Whoever has joined may be able to do other jobs too.
+    if route.teams.has(job) { fill(day, edit route, jobs, roster, edit rng) }
   }
 }
 

@@ -46,6 +46,19 @@ test "a crew that can do every job loses none when less skilled people join the 
   expect plan_day(easy, rng.between(0, 2)).plan.jobs_left == []
 }
 
+test "stand-ins break no rule, and cost no job" (seed: u32) {
+  var cramped = random_day(seed, 12, 10), rng = random.new(0)
+  cramped.boat.seats = 1 + seed % 3
+  jobs = possible_jobs(cramped)
+  var made = Route.empty(cramped)
+  fill(cramped, edit made, jobs, least_skilled_first(cramped), edit rng)
+  planned = made.teams.keys()
+
+  seat_specialists(cramped, edit made, jobs, edit rng)
+  expect planned.all(id => made.teams.has(id))
+  _ = timetable.approve(cramped, made.to_plan(cramped))
+}
+
 // The next tests follow the order in NOTES.md for plans of equal priority. In each, the better plan
 // is the worse one by the measure that comes next.
 test "more person-minutes of work count before an earlier return" {

@@ -107,6 +107,15 @@ pub fn Route.remove(edit self, day: Day, jobs: [JobId]) {
   @timing = schedule(day, edit @calls) else panic("fewer calls never take longer")
 }
 
+// Gives all of a passenger's jobs to someone who was ashore.
+pub fn Route.hand_over(edit self, leaver: PersonId, joiner: PersonId) {
+  for _, edit team in @teams {
+    at = team.find(leaver) else continue
+    team[at] = joiner
+    team.sort()
+  }
+}
+
 // Everyone who is in a team, in the order of the day's list.
 pub fn Route.passengers(self) -> List<PersonId> {
   var people = List<PersonId>()
