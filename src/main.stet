@@ -28,6 +28,11 @@ fn main() -> u8 {
     }
   }
 
+  // That day is parsed from the input's own bytes.
+  claim before day_file.parse(parsed) {
+    any io.Reader.read_all(_) returned bytes { parsed == bytes }
+  }
+
   // Nothing else is printed there but `--help`.
   claim never uses Stdout except [io.write_stdout, cli.read, cli.report]
 
