@@ -24,8 +24,9 @@ Arrive  Transfer  Leave  Place    Waves   Aboard  Action    Job              Who
 [examples/plan.txt](examples/plan.txt) has the rest. The boat waits at a turbine from *Arrive* until
 the *Transfer* begins. *Aboard* counts the technicians on the boat after that line's action.
 
-The file may be `-`, for standard input. `--rounds N` sets how long to search (3000 by default). A day
-with 60 jobs takes a second or two, and one with 1,000 about 20 seconds. The exit code is 0 for a
+The file may be `-`, for standard input. `--rounds N` sets how long to search (3000 by default). The
+time depends most on how many jobs fit in the day: a few seconds if 20 of 60 do, and half a minute if
+50 do. A backlog of 1,000, of which 25 fit, also takes about half a minute. The exit code is 0 for a
 plan, even an empty one, 2 for a mistake in the input, and 3 if the plan couldn't be written.
 
 ## The day's file
@@ -58,7 +59,7 @@ that the report is only printed for a plan that has passed, for the day that was
    The passengers are all different technicians, and are no more than the seats.
 3. Every minute of every transfer, and of every stay on a turbine, has a forecast within the limit.
 4. From a drop-off to its pickup, the boat is within the return time of that turbine at every point of
-   every straight leg, and not just at the stops.
+   every straight leg, and not just at the stops. That's sailing time, with no transfer counted.
 5. Every leg can be sailed at the boat's speed. Each transfer begins once the boat is there, and gets
    its time. The boat leaves and returns within the hours given.
 6. Each team goes to its job's turbine, has as many different people as the job needs, and has each
@@ -67,8 +68,8 @@ that the report is only printed for a plan that has passed, for the day that was
 
 **Also proved:**
 - The day that's planned has the file's own wave limit, forecast, return time, hours, boat, places,
-  technicians and jobs (src/day_file.stet). This starts from the decoded JSON. Decoding it, reading
-  a time such as 07:30, and which files are accepted are only tested.
+  technicians and jobs (src/day_file.stet). Decoding the JSON, reading a time such as 07:30, which
+  names count as the same, and which files are accepted are only tested.
 - If a job is left for want of a skill, technicians, seats, time or a calm spell, that reason is true,
   and no plan that passes the check could have done the job (src/obstacles.stet). "No team of 2 has
   all of its skills" is only tested, and "no room was found" doesn't say that there's none.
@@ -79,5 +80,6 @@ that the report is only printed for a plan that has passed, for the day that was
 - The printed text, including who is where. A test writes random days as files, and follows their
   printed plans minute by minute.
 - That the search's plan passes the check, and that the check refuses no good plan.
-- How good the plans are. One test compares their total priority with an exhaustive search's on small
-  days. Others cover each step of the order in NOTES.md for plans of equal priority.
+- How good the plans are. One test compares their total priority with an exhaustive search's on days
+  of four jobs. Others cover finding a team on a long roster, finding seats for specialists, and each
+  step of the order in NOTES.md for plans of equal priority.
