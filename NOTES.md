@@ -1,41 +1,42 @@
 # Notes
 
 ## Open questions about the spec
-- **May a team stay on a turbine through a rough spell, if its drop-off and pickup are both calm?**
-  We say no. The spec has them collected "before the sea gets too rough", and a boat that's near but
-  can't take anyone off is no help.
-- **Does the return time include the transfer?** We take it as sailing time alone, in a straight
-  line at the boat's speed. It includes neither a transfer that's under way nor the one on arrival.
-  So in the example, whose limit is 10 minutes, the boat begins a transfer at B3 at 07:41, and if it
-  finishes that, can't be at A2 for 15. Counting the transfer would allow fewer teams out at once.
-- **Should a pickup leave a margin before the sea gets rough?** We leave none, so the last transfer
-  may end in the very minute that a rough hour begins.
-- **Does the wave limit apply at the quay, or under way?** We say no: the port is sheltered, and the
-  limit is for stepping between boat and turbine. `leave_after` and `back_by` bound the passage.
-  So between two calm spells the boat may wait at sea in waves of any height, with everyone aboard,
-  and the timetable doesn't show those waves. A second limit, for the boat itself, would stop that.
-- **Should a team stay on its turbine for a second job there?** We fetch it and drop it off again,
-  which takes two more transfers. To avoid that, list the two jobs as one.
-- **Does every member of a team need the job's skills?** We say that each skill needs one member who
-  has it, and that anyone may make up the numbers. So a skill can't stand for a ticket that all need.
-- **Which jobs come first, when not all fit?** The spec doesn't say, so a job may have a `priority`.
+- **What should the coordinator get when there's no safe plan?** Teams are still out, but as the
+  ticket asks, we print the cause and no order in which to fetch them. That's so even if the boat is
+  only a minute beyond the return time, or would be home a minute after `back_by`.
+- **Should a team that can't finish be fetched early, to do a new job?** By the ticket's order it is,
+  since any new job's priority counts before the minutes that the team could still have worked.
 
 ## Rules that must always hold
-1. Everyone who is dropped off is picked up again, from the turbine where they were left.
-2. The head count is exact at every stop, nobody is in two places, and everyone has a seat.
-3. Nobody steps across, or is left on a turbine, in waves above the limit.
+1. Everyone who is dropped off, or is out at `now`, is picked up from the turbine where they are.
+2. The head count is exact at every stop, nobody is in two places, and everyone has a seat. With
+   `so_far`, the passengers are just those who are aboard or out.
+3. Nobody steps across, or is left on a turbine, in waves above the limit. Waves before `now` don't count.
 4. The boat is never farther than the return time from any occupied turbine.
-5. The boat can really keep the timetable, within the hours of the day.
-6. A job gets a team of the right size and skills, and all the time that it needs.
-7. Every job is either done once or listed for another day.
+5. The boat can really keep the timetable, from `leave_after` or from `boat_at` at `now`, to `back_by`.
+6. A new job gets a team of the right size and skills, and all the time that it needs. A team that's
+   out is taken as given.
+7. Every job is either done once or listed for another day. One that's out is listed just if its
+   pickup starts before `ready_at`, and one that's already done is neither visited nor listed.
+8. With up to 12 teams out, and at any `--rounds`, "no safe plan" is true, its cause and time are
+   exact, and no job is cut short if all that are out could safely finish.
 
 ## Other rules
+- No team stays on a turbine through a rough spell, even if its drop-off and pickup are both calm.
+- The return time is sailing time alone, in a straight line at the boat's speed. It includes neither
+  a transfer that's under way nor the one on arrival.
+- A pickup leaves no margin, so the last transfer may end in the very minute that a rough hour begins.
+- The wave limit doesn't apply at the quay or under way. Between two calm spells the boat may wait at
+  sea in waves of any height, with everyone aboard, and the timetable doesn't show those waves.
+- A team with a second job on the same turbine is fetched and dropped off again.
+- Each of a job's skills needs one member of the team who has it, and anyone may make up the numbers.
+- When not all jobs fit, their `priority` decides.
 - An hour that the forecast leaves out counts as too rough. Waves exactly at the limit are allowed.
 - Distances are rounded up to a whole metre, and each leg up to a whole minute.
-- The boat makes one trip, within one calendar day. Only technicians who have a job sail.
+- The boat makes one trip, within one calendar day. Only technicians who have a job leave the harbour.
 - The boat sails in straight lines, with nothing in its way. One forecast covers the whole farm.
-- If the first drop-off has to wait for the sea, the boat leaves later. Any other wait is at the
-  turbine of its next stop.
+- If the first drop-off has to wait for the sea, the boat leaves the harbour later. Any other wait is
+  at the turbine of its next stop, so a boat that resumes always leaves at `now`.
 - A team is formed for each job from whoever is aboard, so people may regroup between jobs.
 - A job is done in one stay. Several teams may be on one turbine at once. Jobs may be done in any order.
 - Of two plans with the same total priority, the better has more person-minutes of work, then an
@@ -48,5 +49,18 @@
 - A job that can't be done, as when nobody has its skill, is left for another day and isn't an error.
   An unknown turbine or field is an error.
 - "No calm spell is long enough" counts only the time in which the boat could be at that turbine,
-  given `leave_after`, `back_by` and the passage each way. The spell has to cover both transfers too.
+  given `leave_after` (or `now` and `boat_at`), `back_by` and the passage each way. The spell has to
+  cover both transfers too.
 - Wave heights have at most two decimal places and the speed one. More are refused, and not rounded.
+
+### With `so_far`
+- The priority of the jobs that are out and get finished counts before all else. The order above
+  follows, with a team's person-minutes counted from `now` to `ready_at` or an earlier pickup, by the
+  team's own size. Last, the better plan has the smaller sum of its transfers' starting times.
+- Each team that's out takes a transfer of its own, even if several are on one turbine.
+- "It needs someone who is ashore" also covers a job that needs more people than there are passengers.
+- "No safe plan" names each team by its people, its turbine and its job. Its time counts on past
+  midnight, as in 24:06, and midnight is a rough minute, since no forecast covers it.
+- With nobody out, the only cause of "no safe plan" is `back_by`. A `now` after `back_by` isn't a mistake.
+- With more than 12 teams out, the error names the teams but no cause, not even the return time.
+- `leave_after` is still required, and still has to be before `back_by`. It may be after `now`.
