@@ -28,6 +28,37 @@ pub data Boat {
   transfer_minutes: Count,  // for one team, in either direction
 }
 
+// A team that's on its job's turbine. It needn't have the size or the skills that the job asks for.
+pub data TeamOut { team: List<PersonId>, ready_at: Minute } where not team.is_empty()
+
+// Where things stand, if the day is replanned from sea.
+pub data SoFar {
+  now: Minute,
+  boat_at: Site,
+  aboard: List<PersonId>,
+  out: Map<JobId, TeamOut>,
+  done: List<JobId>,
+}
+
+// Those who are aboard or out, in the order of the day's list.
+pub fn SoFar.passengers(self) -> List<PersonId> {
+  var people = copy @aboard
+  for _, out in @out { people.extend(out.team) }
+  people.sort()
+  people
+}
+
+// It names only people and jobs that there are, none of them twice, and everyone has a seat.
+fn SoFar.is_possible(self, seats: Count, technicians: Size, jobs: Size) -> Bool {
+  people = @passengers()
+  named = @out.keys() + @done
+  people.size <= seats and are_distinct_ids(people, technicians) and are_distinct_ids(named, jobs)
+}
+
+fn are_distinct_ids(ids: [Size], count: Size) -> Bool {
+  ids.all(id => id < count) and Set.of(ids).size == ids.size
+}
+
 pub data Day {
   harbour: Site,
   boat: Boat,
@@ -37,7 +68,30 @@ pub data Day {
   sea: Sea,
   technicians: List<Technician>,
   jobs: List<Job>,
-} where leave_after < back_by
+  so_far: SoFar? = none,
+}
+  where leave_after < back_by,
+    so_far is not some(state) or state.is_possible(boat.seats, technicians.size, jobs.size)
+
+// Where the plan begins, and the earliest time that the boat may leave there.
+pub fn Day.start(self) -> (Position, Minute) {
+  so_far = @so_far else return (@harbour.position, @leave_after)
+  (so_far.boat_at.position, so_far.now)
+}
+
+// The team that's already out for this job, if there is one.
+pub fn Day.team_out(self, job: JobId) -> read TeamOut? { (try @so_far).out.get(job) }
+
+// The jobs whose teams are already out.
+pub fn Day.jobs_out(self) -> List<JobId> { @so_far?.out.keys() else [] }
+
+pub fn Day.is_done(self, job: JobId) -> Bool { @so_far is some(so_far) and so_far.done.has(job) }
+pub fn Day.is_new(self, job: JobId) -> Bool { @team_out(job) is none and not @is_done(job) }
+
+// Whether this person is on a turbine when the plan begins.
+pub fn Day.starts_out(self, person: PersonId) -> Bool {
+  @so_far is some(so_far) and so_far.out.any((_, out) => out.team.has(person))
+}
 
 pub fn Day.sailing_minutes(self, from: Position, to: Position) -> Size {
   sailing.sailing_minutes(@boat.speed, from, to)

@@ -26,7 +26,7 @@ test "a likely day is read just as it was written" (seed: u32) {
 
 test "so is a day with any numbers at all" (numbers: Day) {
   // Generated names are seldom valid or distinct, so these take their place.
-  var written = copy numbers
+  var written = Day { ..numbers, so_far: none }
   written.harbour.name = "Harbour"
   for id, edit technician in written.technicians {
     technician = Technician { name: "P{id}", skills: ["s{id}", "first aid"] }

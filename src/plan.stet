@@ -23,7 +23,7 @@ pub data Plan {
   leaves: Minute,
   stops: List<Stop>,
   returns: Minute,
-  jobs_left: List<JobId>,
+  jobs_left: List<JobId>,  // including those that are cut short
 }
 
 // Whether these are the two ends of one team's stay on a turbine.
@@ -35,9 +35,19 @@ pub fn is_stay(drop_off: Stop, pick_up: Stop) -> Bool {
     and drop_off.team == pick_up.team
 }
 
-// A passenger is aboard after these stops, unless the last that they took part in was a drop-off.
-pub fn is_aboard(person: PersonId, stops: [Stop]) -> Bool {
-  last = stops.find_last_where(stop => stop.team.has(person)) else return true
+// Whether this is the pickup of a team that was already out when the plan began.
+pub fn is_fetch(day: Day, stop: Stop) -> Bool {
+  stop.action is :pick_up
+    and day.team_out(stop.job) is some(out)
+    and stop.team == out.team
+    and day.jobs.get(stop.job) is some(job)
+    and stop.turbine == job.turbine
+}
+
+// After these stops, a passenger is where the last that they took part in left them, or else where
+// they began.
+pub fn is_aboard(day: Day, person: PersonId, stops: [Stop]) -> Bool {
+  last = stops.find_last_where(stop => stop.team.has(person)) else return not day.starts_out(person)
   stops[last].action is :pick_up
 }
 
@@ -46,6 +56,6 @@ pub fn is_aboard(person: PersonId, stops: [Stop]) -> Bool {
 pub fn Plan.start_of_leg(self, day: Day, leg: Size) -> (Position, Minute) {
   require leg <= @stops.size
 
-  if leg == 0 { return (day.harbour.position, @leaves) }
+  if leg == 0 { return (day.start().0, @leaves) }
   (@stops[leg - 1].turbine.position, @stops[leg - 1].ends)
 }

@@ -160,7 +160,9 @@ test "when a long job gives way, its room goes to all the jobs that fit" {
   expect Set.of(left).keys() == [40, 1]
 }
 
-test "any day at all gets a plan that keeps the rules" (any_day: Day) { _ = plan_day(any_day, 5) }
+test "any day at all gets a plan that keeps the rules" (any_day: Day) {
+  _ = plan_day(Day { ..any_day, so_far: none }, 5)
+}
 
 // The search doesn't promise the best plan, so these days are fixed.
 test "on small days, no plan is better" {

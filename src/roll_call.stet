@@ -2,14 +2,23 @@
 // that the rules use, so a slip in one of those can't change them too.
 part of timetable
 
-// One of these stops dropped this person off, and none has picked them up since.
-spec fn is_out(person: Size, stops: [Stop]) -> Bool {
-  any off in 0..stops.size {
+// This person began on a turbine, or one of these stops dropped them off, and none has picked them
+// up since.
+spec fn is_out(day: Day, person: Size, stops: [Stop]) -> Bool {
+  (began_out(day, person) and is_passed_by(person, stops, 0)) or any off in 0..stops.size {
     stops[off].action is :drop_off
       and stops[off].team.has(person)
-      and every later in off + 1..stops.size {
-        not (stops[later].action is :pick_up and stops[later].team.has(person))
-      }
+      and is_passed_by(person, stops, off + 1)
+  }
+}
+
+spec fn began_out(day: Day, person: Size) -> Bool {
+  day.so_far is some(so_far) and any _, out in so_far.out { out.team.has(person) }
+}
+
+spec fn is_passed_by(person: Size, stops: [Stop], from: Size) -> Bool {
+  every later in from..stops.size {
+    not (stops[later].action is :pick_up and stops[later].team.has(person))
   }
 }
 
@@ -39,72 +48,85 @@ pub proof fn every_team_fits_the_boat(timetable: Timetable, at: Size) {
 pub proof fn head_count_is_exact(timetable: Timetable, at: Size) {
   spec plan = timetable.plan
   spec stop = plan.stops[at]
-  spec before = if at == 0 { plan.passengers.size } else { plan.stops[at - 1].head_count }
+  spec at_first = if timetable.day.so_far is some(so_far) {
+    plan.passengers.count(person => so_far.aboard.has(person))
+  } else {
+    plan.passengers.size
+  }
+
+  spec before = if at == 0 { at_first } else { plan.stops[at - 1].head_count }
 
   require at < plan.stops.size
 
-  claim stop.head_count == plan.passengers.count(person => not is_out(person, plan.stops[..at + 1]))
+  claim stop.head_count
+    == plan.passengers.count(person => not is_out(timetable.day, person, plan.stops[..at + 1]))
   claim stop.head_count == match stop.action {
     :drop_off => before - stop.team.size
     :pick_up => before + stop.team.size
   }
 
-  spec (earlier, so_far, team) = (plan.stops[..at], plan.stops[..at + 1], stop.team)
+  spec (earlier, through, team) = (plan.stops[..at], plan.stops[..at + 1], stop.team)
   prove Rule.head_count.holds(timetable.day, plan)
   prove Rule.teams.holds(timetable.day, plan)
   prove every person in plan.passengers {
-    is_aboard(person, so_far) == not is_out(person, so_far)
+    is_aboard(timetable.day, person, through) == not is_out(timetable.day, person, through)
   } by {
-    aboard_unless_out(person, so_far)
+    aboard_unless_out(timetable.day, person, through)
   }
 
   count_same(
     plan.passengers,
-    person => is_aboard(person, so_far),
-    person => not is_out(person, so_far),
+    person => is_aboard(timetable.day, person, through),
+    person => not is_out(timetable.day, person, through),
   )
 
   // The whole team changes sides, and nobody else does.
-  prove every person in team { is_aboard(person, earlier) == (stop.action is :drop_off) } by {
+  prove every person in team {
+    is_aboard(timetable.day, person, earlier) == (stop.action is :drop_off)
+  } by {
     nobody_crosses_from_elsewhere(timetable, at, person)
   }
 
   prove every person in plan.passengers {
-    is_aboard(person, so_far)
-      == if team.has(person) { stop.action is :pick_up } else { is_aboard(person, earlier) }
+    is_aboard(timetable.day, person, through)
+      == if team.has(person) {
+        stop.action is :pick_up
+      } else {
+        is_aboard(timetable.day, person, earlier)
+      }
   } by {
-    stop_moves_its_team(person, plan.stops, at)
+    stop_moves_its_team(timetable.day, person, plan.stops, at)
   }
 
   everyone_is_seated(timetable)
   members_are_counted_once(plan.passengers, team)
-  prove before == plan.passengers.count(person => is_aboard(person, earlier))
+  prove before == plan.passengers.count(person => is_aboard(timetable.day, person, earlier))
   spec (fuller, emptier) = if stop.action is :drop_off {
-    (earlier, so_far)
+    (earlier, through)
   } else {
-    (so_far, earlier)
+    (through, earlier)
   }
 
   counts_add(
     plan.passengers,
-    person => is_aboard(person, fuller),
-    person => is_aboard(person, emptier),
+    person => is_aboard(timetable.day, person, fuller),
+    person => is_aboard(timetable.day, person, emptier),
     person => team.has(person),
   )
 }
 
-proof fn aboard_unless_out(person: Size, stops: [Stop]) {
+proof fn aboard_unless_out(day: Day, person: Size, stops: [Stop]) {
   require stops.size <= 1 << 48
-  claim is_aboard(person, stops) == not is_out(person, stops)
+  claim is_aboard(day, person, stops) == not is_out(day, person, stops)
 }
 
-proof fn stop_moves_its_team(person: Size, stops: [Stop], at: Size) {
+proof fn stop_moves_its_team(day: Day, person: Size, stops: [Stop], at: Size) {
   require at < stops.size <= 1 << 48
-  claim is_aboard(person, stops[..at + 1])
+  claim is_aboard(day, person, stops[..at + 1])
     == if stops[at].team.has(person) {
       stops[at].action is :pick_up
     } else {
-      is_aboard(person, stops[..at])
+      is_aboard(day, person, stops[..at])
     }
 }
 

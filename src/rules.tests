@@ -1,6 +1,6 @@
 // Each test spoils a good plan in one way, and expects just the rules about that to notice.
 import ./plan { Action }
-import ./samples { at, calm_day, job, site }
+import ./samples { at, calm_day, job, resumed, site, technician }
 import ./timetable
 
 fn sample_day() -> Day {
@@ -141,4 +141,108 @@ test "only a plan that keeps the rules becomes a timetable" {
     Day { ..sample_day(), return_minutes: 14 },
     good_plan(),
   ) fails Rule.return_time
+}
+
+// At 09:00, Ann is alone on a job for two, and Bo is aboard. The third job has been done.
+fn day_at_sea(ready_at: Str = "09:30", miles: Int = 32) -> Day {
+  resumed(sample_day(), "09:00", miles, [1], [(0, [0], ready_at)], done: [2])
+}
+
+fn broken_at_sea_by(spoil: fn(edit Day, edit Plan)) -> List<Rule> {
+  var spoiled_day = day_at_sea()
+  var spoiled_plan = Plan {
+    passengers: [0, 1],
+    leaves: at("09:00"),
+    stops: [
+      stop(:drop_off, 1, [1], "09:35", 0),
+      stop(:pick_up, 0, [0], "10:00", 1),
+      stop(:pick_up, 1, [1], "10:25", 2),
+    ],
+    returns: at("11:20"),
+    jobs_left: [],
+  }
+
+  spoil(edit spoiled_day, edit spoiled_plan)
+  Rule.all.filter(rule => not rule.holds(spoiled_day, spoiled_plan))
+}
+
+test "a team that's out is taken as given, and what came before now doesn't matter" {
+  expect broken_at_sea_by((_, _) => {}) == []
+  expect broken_at_sea_by((d, _) => d.jobs[0].skills.push("diving")) == []
+  expect broken_at_sea_by((d, _) => d.leave_after = at("12:00")) == []
+  expect broken_at_sea_by((d, _) => d.sea.forecast[8] = 3) == []
+}
+
+test "a team that's out and is forgotten, or looked for in the wrong place" {
+  expect broken_at_sea_by((_, p) => {
+    _ = p.stops.remove(1)
+    p.stops[1].head_count = 1
+  }) == [:pickups, :jobs]
+
+  expect broken_at_sea_by((_, p) => p.stops[1].turbine = site(31)) == [:pickups, :teams]
+  expect broken_at_sea_by((d, _) => {
+    d = resumed(sample_day(), "09:00", 32, [1], [(0, [0, 2], "09:30")], done: [2])
+  }).has(:pickups)
+}
+
+test "someone who joins at sea, or is aboard and isn't counted" {
+  expect broken_at_sea_by((_, p) => p.stops[each(0..3)].head_count += 1) == [:head_count]
+  expect broken_at_sea_by((_, p) => {
+    p.passengers.push(2)
+    for edit one in p.stops { one.head_count += 1 }
+  }) == [:head_count]
+
+  expect broken_at_sea_by((d, _) => {
+    d = resumed(sample_day(), "09:00", 32, [1, 2], [(0, [0], "09:30")], done: [2])
+  }) == [:head_count]
+}
+
+test "someone who is dropped off before they've been fetched" {
+  expect broken_at_sea_by((d, p) => {
+    d.technicians[0] = technician("Ann", "gears")
+    p.stops = [
+      stop(:drop_off, 1, [0], "09:15", 1),
+      stop(:pick_up, 1, [0], "09:55", 2),
+      stop(:pick_up, 0, [0], "10:20", 2),
+    ]
+  }) == [:head_count]
+}
+
+test "a rough hour or a far stop before a team that's out is fetched" {
+  expect broken_at_sea_by((d, p) => {
+    d.sea.forecast[9] = each(none, some(1.51))
+    p.stops = [stop(:pick_up, 0, [0], "10:00", 2)]
+    p.jobs_left = [1]
+  }) == [:waves]
+
+  expect broken_at_sea_by((d, _) => d = day_at_sea(miles: 45)) == []
+  expect broken_at_sea_by((d, _) => d = day_at_sea(miles: 46)) == [:return_time]
+  expect broken_at_sea_by((d, p) => {
+    d.return_minutes = 14
+    p.stops = [
+      stop(:drop_off, 1, [1], "09:15", 0),
+      stop(:pick_up, 1, [1], "09:55", 1),
+      stop(:pick_up, 0, [0], "10:20", 2),
+    ]
+  }) == [:return_time]
+}
+
+test "the boat resumes at now, from where it is" {
+  expect broken_at_sea_by((_, p) => p.leaves += each(-1, 1)) == [:sailing]
+  expect broken_at_sea_by((_, p) => p.stops[0].arrives = at("09:13")) == []
+  expect broken_at_sea_by((_, p) => p.stops[0].arrives = at("09:12")) == [:sailing]
+}
+
+test "a job that's out is left just if it's cut short, and one that's done isn't mentioned" {
+  expect broken_at_sea_by((d, _) => d = day_at_sea("10:00")) == []
+  expect broken_at_sea_by((d, _) => d = day_at_sea("10:01")) == [:jobs]
+  expect broken_at_sea_by((_, p) => p.jobs_left = [each(0, 2)]) == [:jobs]
+  expect broken_at_sea_by((d, p) => {
+    d = day_at_sea("10:01")
+    p.jobs_left = [0]
+  }) == []
+
+  expect broken_at_sea_by((d, _) => {
+    d = resumed(sample_day(), "09:00", 32, [1], [(0, [0], "09:30")], done: [1, 2])
+  }) == [:jobs]
 }

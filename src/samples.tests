@@ -1,7 +1,7 @@
 // Small days that tests change to suit them.
 import random { Rng }
 import ./clock { Minute }
-import ./day { Boat, Count, Day, Job, Site, Technician }
+import ./day { Boat, Count, Day, Job, JobId, PersonId, Site, SoFar, TeamOut, Technician }
 import ./sailing { Position, Tenths }
 import ./waves { Metres, Sea }
 
@@ -38,6 +38,20 @@ pub fn calm_day(take jobs: List<Job>) -> Day {
     technicians: [technician("Ann", "wiring"), technician("Bo", "gears"), technician("Cai")],
     jobs,
   }
+}
+
+// Each team that's out is given as its job, its people and when it's ready.
+pub fn resumed(
+  take day: Day,
+  now: Str,
+  miles: Int,
+  take aboard: List<PersonId>,
+  out: [(JobId, List<PersonId>, Str)],
+  take done: List<JobId> = [],
+) -> Day {
+  teams = Map.of(out, ((id, team, ready)) => (id, TeamOut { team, ready_at: at(ready) }))
+  day.so_far = SoFar { now: at(now), boat_at: site(miles), aboard, out: teams, done }
+  day
 }
 
 // A day on which the sea, the seats, the skills and the return time all tend to get in the way.

@@ -119,7 +119,7 @@ pub proof fn nobody_crosses_from_elsewhere(timetable: Timetable, at: Size, perso
   require at < stops.size, stops[at].team.has(person)
 
   claim timetable.plan.passengers.has(person)
-  claim is_aboard(person, stops[..at]) == (stops[at].action is :drop_off)
+  claim is_aboard(timetable.day, person, stops[..at]) == (stops[at].action is :drop_off)
 
   prove Rule.pickups.holds(timetable.day, timetable.plan)
 }
@@ -127,6 +127,6 @@ pub proof fn nobody_crosses_from_elsewhere(timetable: Timetable, at: Size, perso
 // The boat sails home with as many as it took out.
 pub proof fn everyone_comes_home(timetable: Timetable) {
   spec plan = timetable.plan
-  claim every person in plan.passengers { is_aboard(person, plan.stops) }
+  claim every person in plan.passengers { is_aboard(timetable.day, person, plan.stops) }
   claim if plan.stops.last() is some(last) { last.head_count == plan.passengers.size }
 }
