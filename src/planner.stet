@@ -99,7 +99,7 @@ fn score(day: Day, route: Route) -> [Int; 6] {
     planned.sum(job => day.jobs[job].priority),
     planned.sum(job => person_minutes(day, job)),
     -route.timing.returns,
-    -route.passengers().size,
+    -route.passengers(day).size,
     -different_teams,
     -route.timing.sailing_minutes,
   ]

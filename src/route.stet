@@ -5,20 +5,51 @@ import ./plan { Action, Plan, Stop }
 
 pub data Call { action: Action, job: JobId, starts: Minute = 0 }
 
-// When the boat is back, and how much of the day it spent under way.
-pub data Timing { returns: Minute, sailing_minutes: Size }
+// What an order of calls costs. Less is better, and each field outranks all that follow it.
+pub data Timing {
+  priority_lost: Size = 0,  // of the jobs that are cut short
+  work_lost: Size = 0,      // in person-minutes, likewise
+  returns: Minute,
+  sailing_minutes: Size,
+  lateness: Size = 0,  // the sum of the calls' times, which only counts with `so_far`
+}
 
 pub Timing is Ordered
 
 // Sets each call's time, or returns none if the calls don't fit in the day. Each job's drop-off has
-// to come before its pickup.
+// to come before its pickup, and each team that's already out has to have a pickup, its *fetch*.
+//
+// Such a team is left to work for as long as this order allows, and all else is as early as it can
+// be.
+pub fn schedule(day: Day, edit calls: [Call]) -> Timing? {
+  so_far = day.so_far else return set_earliest_times(day, edit calls, 0)
+  if not set_latest_times(day, edit calls, so_far.now) { return none }
+  for edit call in calls {
+    if so_far.out.get(call.job) is some(out) { call.starts = min(call.starts, out.ready_at) }
+  }
+
+  var timing = try set_earliest_times(day, edit calls, so_far.out.size)
+  for call in calls {
+    timing.lateness += call.starts
+    if so_far.out.get(call.job) is some(out) and call.starts < out.ready_at {
+      timing.priority_lost += day.jobs[call.job].priority
+      timing.work_lost += out.team.size * (out.ready_at - call.starts)
+    }
+  }
+
+  timing
+}
+
+// A fetch is made no earlier than the time that it already has.
 //
 // An outing lasts from a drop-off with everyone aboard until everyone is aboard again. All of it
 // has to be calm, and it takes equally long whenever it starts. So it's timed first, and then put
-// off as a whole until a calm spell that's long enough.
-pub fn schedule(day: Day, edit calls: [Call]) -> Timing? {
-  var now: Size = day.leave_after, place = day.harbour.position, sailing_minutes: Size = 0
-  var teams_out = 0, outing_start = 0
+// off as a whole until a calm spell that's long enough. If teams are already out, the first outing
+// is under way, and can't be put off.
+fn set_earliest_times(day: Day, edit calls: [Call], already_out: Size) -> Timing? {
+  (origin, began) = day.start()
+  var now: Size = began, place = origin, sailing_minutes: Size = 0
+  var teams_out: Int = already_out, outing_start = 0
   for at in 0..calls.size {
     job = day.jobs[calls[at].job]
     leg = day.sailing_minutes(place, job.turbine.position)
@@ -29,7 +60,11 @@ pub fn schedule(day: Day, edit calls: [Call]) -> Timing? {
       :drop_off => teams_out += 1
       :pick_up => {
         teams_out -= 1
-        now = max(now, work_ends(day, calls[..at], calls[at].job))
+        is_fetch = day.team_out(calls[at].job) is not none
+        now = max(
+          now,
+          if is_fetch { calls[at].starts } else { work_ends(day, calls[..at], calls[at].job) },
+        )
       }
     }
 
@@ -37,7 +72,12 @@ pub fn schedule(day: Day, edit calls: [Call]) -> Timing? {
     calls[at].starts = now
     now += day.boat.transfer_minutes
     if teams_out == 0 {
-      now += try wait_for_calm(day, edit calls[outing_start..at + 1], now)
+      if outing_start == 0 and already_out > 0 {
+        if not day.sea.is_calm(began, now) { return none }
+      } else {
+        now += try wait_for_calm(day, edit calls[outing_start..at + 1], now)
+      }
+
       outing_start = at + 1
     }
   }
@@ -61,6 +101,46 @@ fn wait_for_calm(day: Day, edit outing: [Call], ends: Size) -> Size? {
   delay
 }
 
+// This mirrors `set_earliest_times`: it works back from `back_by`, and brings each outing forward
+// to a calm spell. Returns false if a call would have to be made before `now`.
+fn set_latest_times(day: Day, edit calls: [Call], now: Minute) -> Bool {
+  transfer = day.boat.transfer_minutes
+  var by: Int = day.back_by, place = day.harbour.position, teams_out = 0, outing_end = calls.size
+  for at in reverse 0..calls.size {
+    id = calls[at].job
+    job = day.jobs[id]
+    by -= day.sailing_minutes(job.turbine.position, place)
+    place = job.turbine.position
+    match calls[at].action {
+      :pick_up => teams_out += 1
+      :drop_off => {
+        teams_out -= 1
+        pick_up = calls[at + 1..].first_where(call => call.job == id)
+          else panic("a drop-off comes before its pickup")
+        by = min(by, pick_up.starts - job.minutes)
+      }
+    }
+
+    by -= transfer
+    if by < now { return false }
+    calls[at].starts = by
+    if teams_out == 0 {
+      calm =
+        day.sea.last_calm_spell(by, calls[outing_end - 1].starts + transfer - by) else return false
+      for edit call in calls[at..outing_end] { call.starts -= by - calm }
+      by = calm
+      outing_end = at
+    }
+  }
+
+  // What's left is the outing that's under way, which has to end before the sea gets rough.
+  last = calls[..outing_end].last() else return true
+  overrun = max(last.starts + transfer - day.sea.first_rough_minute(now), 0)
+  if by - overrun < now { return false }
+  for edit call in calls[..outing_end] { call.starts -= overrun }
+  true
+}
+
 // Calls that fit in the day, with their times, and the team for each of their jobs.
 pub type Route {
   pub readonly calls: List<Call>,
@@ -74,6 +154,14 @@ pub data Slot { drop_off: Size, pick_up: Size } where drop_off <= pick_up
 
 pub fn Route.empty(day: Day) -> Route {
   Route { calls: [], teams: Map(), timing: Timing { returns: day.leave_after, sailing_minutes: 0 } }
+}
+
+// Fetches the teams that are out, in this order of their jobs, and does nothing else.
+pub fn Route.fetching(day: Day, order: [JobId]) -> Route? {
+  var calls = order.map(job => Call { action: :pick_up, job })
+  timing = try schedule(day, edit calls)
+  teams = Map.of(order, job => (job, day.team_out(job)?.team else panic("its team is out")))
+  Route { calls, teams, timing }
 }
 
 // Returns the route's timing with a job added, or none if it wouldn't fit. It leaves the calls in
@@ -116,8 +204,9 @@ pub fn Route.hand_over(edit self, leaver: PersonId, joiner: PersonId) {
   }
 }
 
-// Everyone who is in a team, in the order of the day's list.
-pub fn Route.passengers(self) -> List<PersonId> {
+// Everyone who is in a team or already at sea, in the order of the day's list.
+pub fn Route.passengers(self, day: Day) -> List<PersonId> {
+  if day.so_far is some(so_far) { return so_far.passengers() }
   var people = List<PersonId>()
   for _, team in @teams { people.extend(team) }
   people.sort()
@@ -126,11 +215,14 @@ pub fn Route.passengers(self) -> List<PersonId> {
 }
 
 pub fn Route.jobs_left(self, day: Day) -> List<JobId> {
-  List.filled_by(day.jobs.size, job => JobId(job)).filter(job => not @teams.has(job))
+  List.filled_by(day.jobs.size, job => JobId(job)).filter(job => match day.team_out(job) {
+    some(out) => @calls.any(call => call.job == job and call.starts < out.ready_at)
+    none => not @teams.has(job) and not day.is_done(job)
+  })
 }
 
 pub fn Route.to_plan(self, day: Day) -> Plan {
-  passengers = @passengers()
+  passengers = @passengers(day)
   var plan = Plan {
     passengers,
     leaves: @departure(day),
@@ -139,7 +231,7 @@ pub fn Route.to_plan(self, day: Day) -> Plan {
     jobs_left: @jobs_left(day),
   }
 
-  var head_count = passengers.size
+  var head_count = day.so_far?.aboard.size else passengers.size
   for call in @calls {
     team = @teams[call.job]
     turbine = day.jobs[call.job].turbine
@@ -166,6 +258,7 @@ pub fn Route.to_plan(self, day: Day) -> Plan {
 
 // If the first drop-off has to wait for the sea, the boat waits in the harbour.
 fn Route.departure(self, day: Day) -> Minute {
+  if day.so_far is some(so_far) { return so_far.now }
   first = @calls.first() else return day.leave_after
   first.starts - day.sailing_minutes(day.harbour.position, day.jobs[first.job].turbine.position)
 }

@@ -1,4 +1,4 @@
-import ./samples { at, calm_day, job }
+import ./samples { at, calm_day, job, resumed }
 import ./timetable
 
 fn two_jobs() -> Day { calm_day([job(30, 60), job(35, 30)]) }
@@ -56,4 +56,55 @@ test "every order of two jobs makes a plan that keeps the rules" {
     two_jobs(),
     route_with(two_jobs(), drop_off, each(drop_off..3)).to_plan(two_jobs()),
   )
+}
+
+// At 09:00 the boat is at the first job, where Ann is. Bo and Cai are at the second, and the third
+// is new.
+fn two_out(first_ready: Str, second_ready: Str) -> Day {
+  var rough = calm_day([job(30, 60), job(35, 30), job(30, 100)])
+  rough.sea.forecast[12] = 2
+  resumed(rough, "09:00", 30, [], [(0, [0], first_ready), (1, [1, 2], second_ready)])
+}
+
+fn fetched(day: Day) -> Route { Route.fetching(day, [0, 1]) else panic("they fit") }
+
+test "a team that's out is fetched as soon as it's ready" {
+  expect times(fetched(two_out("08:00", "08:00"))) == "09:00 09:15"
+  expect times(fetched(two_out("10:00", "11:50"))) == "10:00 11:50"
+  expect fetched(two_out("10:00", "11:50")).timing.priority_lost == 0
+}
+
+test "a team that's cut short works as long as it can" {
+  expect times(fetched(two_out("10:00", "14:00"))) == "10:00 11:50"
+  expect times(fetched(two_out("14:00", "10:00"))) == "11:35 11:50"
+  timing = fetched(two_out("11:36", "11:55")).timing
+  expect timing.priority_lost == 2 and timing.work_lost == 1 + 2 * 5
+
+  expect times(fetched(Day { ..two_out("10:00", "14:00"), back_by: at("11:30") })) == "10:00 10:45"
+}
+
+test "it leaves time for a new job, before the rough hour or after it" {
+  var late = two_out("14:00", "14:00")
+  var before = fetched(late), after = fetched(late)
+  before.add(late, 2, Slot { drop_off: 1, pick_up: 2 }, [0])
+  expect times(before) == "09:50 10:00 11:35 11:50"
+
+  after.add(late, 2, Slot { drop_off: 2, pick_up: 2 }, [0])
+  expect times(after) == "11:35 11:50 13:00 14:50"
+
+  late.back_by = at("15:29")
+  after.remove(late, [2])
+  after.add(late, 2, Slot { drop_off: 2, pick_up: 2 }, [0])
+  expect times(after) == "09:30 09:45 10:00 11:50"
+  expect timetable.approve(late, after.to_plan(late)).plan.jobs_left == [0, 1]
+}
+
+test "teams that are out don't wait through a rough hour" {
+  var rough = two_out("14:00", "14:00")
+  rough.sea.forecast[9] = 2
+  expect Route.fetching(rough, [0, 1]) is none
+
+  out = [(JobId(0), List.filled(1, PersonId(0)), "14:00")]
+  expect Route.fetching(resumed(rough, "11:45", 35, [], out), [0]) is not none
+  expect Route.fetching(resumed(rough, "11:46", 35, [], out), [0]) is none
 }

@@ -55,6 +55,42 @@ pub fn Sea.next_calm_spell(self, earliest: Size, minutes: Size) -> Minute? {
   none
 }
 
+// Returns the last time, up to `latest`, after which it's calm for this many minutes.
+pub fn Sea.last_calm_spell(self, latest: Minute, minutes: Size) -> Minute? {
+  claim if result is some(start) { start <= latest and @stays_calm(start, start + minutes) }
+  claim every start in 0..=latest {
+    if start + minutes <= minutes_per_day and @stays_calm(start, start + minutes) {
+      result is some(last) and start <= last
+    }
+  }
+
+  var end: Int = min(latest + minutes, minutes_per_day)
+  while end >= minutes {
+    // An earlier end in the same hour would still take in the rough hour that ruled out this one.
+    invariant end <= minutes_per_day and end <= latest + minutes
+    invariant every later in 0..=latest {
+      if end < later + minutes <= minutes_per_day { not @stays_calm(later, later + minutes) }
+    }
+
+    if @is_calm(end - minutes, end) { return end - minutes }
+    end = (end - 1) / 60 * 60
+  }
+
+  none
+}
+
+// Returns the first minute, from `from` on, that's too rough. No forecast covers 24:00.
+pub fn Sea.first_rough_minute(self, from: Minute) -> Minute {
+  claim from <= result and @stays_calm(from, result) and not @is_calm_at(result)
+
+  var minute = from
+  while minute < minutes_per_day and @is_calm(minute, minute + 1) {
+    minute = (minute / 60 + 1) * 60
+  }
+
+  minute
+}
+
 // Returns the highest waves that are forecast in this time.
 pub fn Sea.highest(self, from: Minute, to: Minute) -> Height? {
   require from < to

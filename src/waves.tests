@@ -54,3 +54,17 @@ test "the highest waves are those of any hour that the time touches" {
   expect two_spells().highest(at("07:50"), at("08:00")) == 0.8
   expect two_spells().highest(at("07:50"), at("08:01")) == 1.5
 }
+
+test "the last calm spell ends as late as it can" {
+  expect two_spells().last_calm_spell(at("11:00"), 90) == at("11:00")
+  expect two_spells().last_calm_spell(at("24:00"), 90) == at("11:30")
+  expect two_spells().last_calm_spell(at("09:59"), 90) == at("07:30")
+  expect two_spells().last_calm_spell(at("09:59"), 121) is none
+}
+
+test "the first rough minute may be now, or have no forecast" {
+  expect two_spells().first_rough_minute(at("07:10")) == at("09:00")
+  expect two_spells().first_rough_minute(at("09:10")) == at("09:10")
+  expect two_spells().first_rough_minute(at("10:00")) == at("13:00")
+  expect Sea { forecast: [some(1); 24], limit: 1 }.first_rough_minute(0) == at("24:00")
+}
