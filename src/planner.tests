@@ -1,7 +1,7 @@
 import ./day { Count }
 import ./route { Slot }
 import ./sailing { Position }
-import ./samples { at, calm_day, job, random_day, technician }
+import ./samples { at, calm_day, job, minutes_between, random_day, technician }
 
 test "a job that needs everyone gives way to two that fit together, unless it matters more" {
   var crowded = calm_day([job(10, 150, 3), job(10, 500, 2), job(12, 510)])
@@ -182,11 +182,6 @@ data Out { job: Int, team: Int, since: Int }
 data Model { now: Int, place: Position, out: List<Out> = [], begun: Int = 0, sailing: Int = 0 }
 
 fn members(mask: Int) -> List<Int> { [0, 1, 2, 3].filter(bit => ((mask >> bit) & 1) == 1) }
-
-fn minutes_between(day: Day, a: Position, b: Position) -> Int {
-  metres = F64(a.east - b.east).hypot(F64(a.north - b.north)).ceil()
-  (metres * 60.0 / (1852.0 * F64(day.boat.speed))).ceil().to_int() else panic("it's finite")
-}
 
 // Returns the most priority that can be had from here, or none if the boat can't get everyone home.
 fn best_priority(day: Day, model: Model) -> Int? {

@@ -104,6 +104,56 @@ pub fn random_day(seed: Int, jobs: Size, technicians: Size) -> Day {
   made
 }
 
+// A random day, taken up when this many teams are out. They're often ready about when the sea gets
+// rough or the boat has to leave, and any of the causes may rule out a plan.
+pub fn random_day_at_sea(seed: Int, teams_out: Size, new_jobs: Size) -> Day {
+  var rng = random.new(seed + 1)
+  var made = random_day(seed, teams_out + new_jobs + 1, 2 * teams_out + 3)
+  made.boat.seats = made.technicians.size
+  made.boat.transfer_minutes = rng.between(1, 4 + 40 / (teams_out + 1))
+  if rng.chance(0.8) { made.return_minutes += 20 }
+
+  var now = rng.between(at("08:00"), made.back_by)
+  if rng.chance(0.5) {
+    now = max(made.sea.first_rough_minute(now) - rng.between(0, 240), 0)
+  }
+
+  var ids = List.filled_by(made.jobs.size, id => JobId(id))
+  var people = List.filled_by(made.technicians.size, id => PersonId(id))
+  rng.shuffle(edit ids)
+  rng.shuffle(edit people)
+
+  var out = Map<JobId, TeamOut>()
+  spread = rng.between(0, 300)
+  for id in ids[..teams_out] {
+    team = people.split_off(people.size - rng.between(1, 2)).sorted()
+    ready_at = (now + rng.between(-30, spread)).clamp(0, clock.minutes_per_day)
+    out[id] = TeamOut { team, ready_at }
+  }
+
+  made.so_far = SoFar {
+    now,
+    boat_at: made.jobs[rng.below(made.jobs.size)].turbine,
+    aboard: rng.sample(people, rng.between(0, 2)).sorted(),
+    out,
+    done: [ids[teams_out]],
+  }
+
+  made
+}
+
+// Every order of these jobs.
+pub fn orders(jobs: [JobId]) -> List<List<JobId>> {
+  if jobs.is_empty() { return [[]] }
+  jobs.flat_map(first => orders(jobs.filter(id => id != first)).map(rest => [first] + rest))
+}
+
+// This works out a leg's time without the program's own arithmetic.
+pub fn minutes_between(day: Day, a: Position, b: Position) -> Int {
+  metres = F64(a.east - b.east).hypot(F64(a.north - b.north)).ceil()
+  (metres * 60.0 / (1852.0 * F64(day.boat.speed))).ceil().to_int() else panic("it's finite")
+}
+
 fn random_skills(chance: F64, edit rng: Rng) -> List<Text> {
   var skills = List<Text>()
   for skill in ["wiring", "gears", "ropes"] {
