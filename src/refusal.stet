@@ -9,6 +9,7 @@ pub type Cause =
   | return_time
   | too_rough(all_aboard: Size)  // when everyone could be aboard, if the sea allowed
   | back_by
+  | not_found  // There are too many teams out to be sure.
 
 // Returns the first cause that rules out every plan. Any team may be cut short, and a new job never
 // helps, so this only asks how soon the boat could go round.

@@ -152,8 +152,9 @@ pub type Route {
 // it.
 pub data Slot { drop_off: Size, pick_up: Size } where drop_off <= pick_up
 
+// The boat stays in the harbour, or sails straight there. No team may be out.
 pub fn Route.empty(day: Day) -> Route {
-  Route { calls: [], teams: Map(), timing: Timing { returns: day.leave_after, sailing_minutes: 0 } }
+  Route.fetching(day, []) else panic("the boat can get home")
 }
 
 // Fetches the teams that are out, in this order of their jobs, and does nothing else.
