@@ -1,6 +1,6 @@
 // Explains why a job was left for another day.
 import ./clock { Minute }
-import ./day { Day, Job, JobId }
+import ./day { Day, Job, JobId, PersonId }
 import ./sailing
 import ./teams { Candidate }
 import ./timetable { Timetable }
@@ -12,6 +12,7 @@ pub type Obstacle =
   | too_few_seats
   | skills_too_spread
   | team_not_found
+  | someone_ashore
   | day_too_short
   | sea_too_rough
   | no_room
@@ -19,8 +20,11 @@ pub type Obstacle =
 // The boat could sail straight out for a drop-off at this time, and be home in time after the
 // pickup.
 spec fn fits_the_day(day: Day, job: Job, starts: Int) -> Bool {
-  passage = day.sailing_minutes(day.harbour.position, job.turbine.position)
-  day.leave_after + passage <= starts and stay_ends(day, job, starts) + passage <= day.back_by
+  (origin, leaves) = day.start()
+  leaves + day.sailing_minutes(origin, job.turbine.position) <= starts
+    and stay_ends(day, job, starts)
+        + day.sailing_minutes(day.harbour.position, job.turbine.position)
+      <= day.back_by
 }
 
 spec fn stay_ends(day: Day, job: Job, starts: Int) -> Int {
@@ -31,6 +35,7 @@ spec fn fits_the_sea(day: Day, job: Job, starts: Int) -> Bool {
   fits_the_day(day, job, starts) and day.sea.stays_calm(starts, stay_ends(day, job, starts))
 }
 
+// This is for a new job.
 pub fn find(day: Day, id: JobId) -> Obstacle {
   spec work = day.jobs[id]
 
@@ -43,6 +48,7 @@ pub fn find(day: Day, id: JobId) -> Obstacle {
     :day_too_short => every starts: Minute { not fits_the_day(day, work, starts) }
     :sea_too_rough => every starts: Minute { not fits_the_sea(day, work, starts) }
     :no_room => any starts: Minute { fits_the_sea(day, work, starts) }
+    :someone_ashore => day.so_far is not none
     :skills_too_spread | :team_not_found => true
   }
 
@@ -53,18 +59,29 @@ pub fn find(day: Day, id: JobId) -> Obstacle {
 
   if job.people > day.technicians.size { return :too_few_technicians }
   if job.people > day.boat.seats { return :too_few_seats }
-  everyone = List.filled_by(day.technicians.size, person => Candidate { person, needs_seat: true })
-  match teams.form(day, job, everyone, day.boat.seats) {
+  roster = List.filled_by(day.technicians.size, person => PersonId(person))
+  match team_from(day, job, day.so_far?.passengers() else roster) {
     :formed(_) => {}
-    :impossible => return :skills_too_spread
     :gave_up => return :team_not_found
+    :impossible if day.so_far is none => return :skills_too_spread
+    :impossible => return match team_from(day, job, roster) {
+      :formed(_) => :someone_ashore
+      :impossible => :skills_too_spread
+      :gave_up => :team_not_found
+    }
   }
 
-  passage = day.sailing_minutes(day.harbour.position, job.turbine.position)
+  (origin, leaves) = day.start()
+  arrives = leaves + day.sailing_minutes(origin, job.turbine.position)
+  way_home = day.sailing_minutes(day.harbour.position, job.turbine.position)
   stay = 2 * day.boat.transfer_minutes + job.minutes
-  if day.leave_after + passage + stay + passage > day.back_by { return :day_too_short }
-  starts = day.sea.next_calm_spell(day.leave_after + passage, stay) else return :sea_too_rough
-  if starts + stay + passage > day.back_by { :sea_too_rough } else { :no_room }
+  if arrives + stay + way_home > day.back_by { return :day_too_short }
+  starts = day.sea.next_calm_spell(arrives, stay) else return :sea_too_rough
+  if starts + stay + way_home > day.back_by { :sea_too_rough } else { :no_room }
+}
+
+fn team_from(day: Day, job: Job, people: [PersonId]) -> teams.Outcome {
+  teams.form(day, job, people.map(person => Candidate { person, needs_seat: true }), day.boat.seats)
 }
 
 pub fn Obstacle.text(self, job: Job) -> Text {
@@ -74,6 +91,7 @@ pub fn Obstacle.text(self, job: Job) -> Text {
     :too_few_seats => "it needs more people than the boat seats"
     :skills_too_spread => "no team of {job.people} has all of its skills"
     :team_not_found => "no team with all of its skills was found, though there may be one"
+    :someone_ashore => "it needs someone who is ashore"
     :day_too_short => "the boat couldn't be back in time"
     :sea_too_rough => "no calm spell is long enough"
     :no_room => "no room was found for it in this plan"
@@ -89,7 +107,7 @@ pub proof fn no_possible_job_is_written_off(possible: Timetable, off: Size) {
   require off < stops.size, stops[off].action is :drop_off
 
   claim if find(day, stops[off].job) returns obstacle {
-    obstacle is :no_room | :skills_too_spread | :team_not_found
+    obstacle is :no_room | :skills_too_spread | :team_not_found | :someone_ashore
   }
 
   timetable.every_team_suits_its_job(possible, off)

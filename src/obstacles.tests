@@ -1,6 +1,6 @@
 import random
 import ./planner
-import ./samples { at, calm_day, job, random_day, technician }
+import ./samples { at, calm_day, job, random_day, random_day_at_sea, resumed, technician }
 
 test "a job that can't be staffed" {
   expect find(calm_day([job(5, 60, skills: "gears diving")]), 0) == :missing_skill("diving")
@@ -48,6 +48,7 @@ test "each reason has its own words" {
   expect Obstacle.skills_too_spread.text(pair) == "no team of 2 has all of its skills"
   expect Obstacle.team_not_found.text(pair)
     == "no team with all of its skills was found, though there may be one"
+  expect Obstacle.someone_ashore.text(pair) == "it needs someone who is ashore"
   expect Obstacle.day_too_short.text(pair) == "the boat couldn't be back in time"
   expect Obstacle.sea_too_rough.text(pair) == "no calm spell is long enough"
   expect Obstacle.no_room.text(pair) == "no room was found for it in this plan"
@@ -70,6 +71,7 @@ test "the skills are too spread just when no group of the right size has them al
       :missing_skill(_) | :skills_too_spread => { expect not has_a_team }
       :day_too_short | :sea_too_rough | :no_room => { expect has_a_team }
       :team_not_found => panic("four people take few steps")
+      :someone_ashore => panic("the boat hasn't left")
     }
   }
 }
@@ -106,4 +108,47 @@ test "a job with a dozen skills is planned if any team on a roster of 60 has the
   }
 
   expect planner.plan_day(large, 0).plan.jobs_left == []
+}
+
+// At 10:00 the boat is 30 miles out. Ann is on a turbine there, Cai is aboard and Bo is ashore.
+fn at_sea_with(new_job: Job) -> Day {
+  resumed(calm_day([job(30, 60), new_job]), "10:00", 30, [2], [(0, [0], "11:00")])
+}
+
+test "someone is needed from ashore only if the roster has a team, and before time is judged" {
+  expect find(at_sea_with(job(30, 60, 2, "wiring")), 1) == :no_room
+  expect find(at_sea_with(job(30, each(60, 900), 1, "gears")), 1) == :someone_ashore
+  expect find(at_sea_with(job(30, 60, 3)), 1) == :someone_ashore
+  expect find(at_sea_with(job(30, 60, 1, "gears wiring")), 1) == :skills_too_spread
+  expect find(at_sea_with(job(30, 60, 1, "diving")), 1) == :missing_skill("diving")
+  expect find(at_sea_with(job(30, 60, 4)), 1) == :too_few_technicians
+}
+
+test "time and sea are judged from now, and from where the boat is" {
+  expect find(Day { ..at_sea_with(job(35, 420)), leave_after: at("17:00") }, 1) == :no_room
+  expect find(at_sea_with(job(35, 421)), 1) == :day_too_short
+
+  var rough = at_sea_with(job(35, 215))
+  rough.sea.forecast[14] = 2
+  expect find(rough, 1) == :no_room
+  rough.jobs[1].minutes += 1
+  expect find(rough, 1) == :sea_too_rough
+}
+
+test "someone is needed from ashore just when every team has such a member" (seed: u32) {
+  at_sea = random_day_at_sea(seed, 1, 6)
+  passengers = at_sea.so_far?.passengers() else []
+  for id, work in at_sea.jobs {
+    var groups = List<List<Size>>()
+    for mask in 0..32 {
+      group = List.filled_by(5, one => Size(one)).filter(one => ((mask >> one) & 1) == 1)
+      skills = group.flat_map(person => at_sea.technicians[person].skills)
+      if group.size == work.people and work.skills.all(skill => skills.has(skill)) {
+        groups.push(group)
+      }
+    }
+
+    expect (find(at_sea, id) is :someone_ashore)
+      == (groups != [] and groups.all(group => group.any(person => not passengers.has(person))))
+  }
 }
