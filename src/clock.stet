@@ -15,7 +15,8 @@ pub fn parse(text: Str) -> Minute? {
   Minute.of(hours * 60 + minutes)
 }
 
-pub fn format(time: Minute) -> Text { "{(time / 60).zero_pad(2)}:{(time % 60).zero_pad(2)}" }
+// The hours count on past midnight, as in 24:06.
+pub fn format(time: Size) -> Text { "{(time / 60).zero_pad(2)}:{(time % 60).zero_pad(2)}" }
 
 test "every time reads back" {
   time = each(0..=minutes_per_day)

@@ -108,3 +108,8 @@ pub fn Day.is_within_return_time(self, boat: Position, turbine: Position) -> Boo
   proof sailing.enough_time(@boat.speed, @return_minutes, boat, turbine)
   @sailing_minutes(boat, turbine) <= @return_minutes
 }
+
+// Whether two jobs' turbines are near enough to be occupied together.
+pub fn Day.can_overlap(self, one: JobId, other: JobId) -> Bool {
+  @is_within_return_time(@jobs[one].turbine.position, @jobs[other].turbine.position)
+}

@@ -1,4 +1,4 @@
-// Makes the route that the search starts from, which just brings home the teams that are out.
+// Chooses the order in which to fetch the teams that are out.
 import random { Rng }
 import ./best_order
 import ./day { Day, JobId }
@@ -8,12 +8,16 @@ import ./route { Call, Route, Timing }
 // Improving an order stops once this many calls have been timed, which takes a second or two.
 const most_calls_timed = 10_000_000
 
+// A shake that moves more teams than this seldom fits.
+const most_moved = 3
+
 // An order that doesn't fit is judged only by the minutes that it's over.
 data Cost { overrun: Int = 0, timing: Timing = Timing { returns: 0, sailing_minutes: 0 } }
 
 Cost is Ordered
 
-// Fails with the cause if there's no safe plan. None of this depends on `--rounds`.
+// Returns the route that the search starts from, which has no new job, or fails with the cause if
+// there's no safe plan. None of this depends on `--rounds`.
 pub fn first_route(day: Day) -> Route {
   teams_out = day.jobs_out().size
   if teams_out > refusal.most_teams_for_exact {
@@ -104,4 +108,23 @@ fn cost(day: Day, order: [JobId]) -> Cost {
 
   must_leave = day.back_by - day.sailing_minutes(place, day.harbour.position)
   Cost { overrun: time - min(day.sea.first_rough_minute(now), must_leave) }
+}
+
+// Tries fetching a few teams at other points of the route, which may make room for a new job.
+pub fn shake(day: Day, edit shaken: Route, edit rng: Rng) {
+  var calls = copy shaken.calls
+  for job in rng.sample(day.jobs_out(), rng.between(1, most_moved)) {
+    fetch = calls.remove(calls.find_where(call => call.job == job) else panic("it's in the route"))
+    last = calls.find_where(call => has_to_wait_for(day, shaken, call, job)) else calls.size
+    calls.insert(rng.between(0, last), fetch)
+  }
+
+  shaken.reorder(day, calls)
+}
+
+// A drop-off waits for a fetch if it needs one of that team, or is too far from them.
+fn has_to_wait_for(day: Day, planned: Route, call: Call, fetched: JobId) -> Bool {
+  call.action is :drop_off
+    and (not day.can_overlap(call.job, fetched)
+      or planned.teams[call.job].any(person => planned.teams[fetched].has(person)))
 }

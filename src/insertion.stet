@@ -15,7 +15,7 @@ data Gap { index: Size, stretch: Size }
 
 data Choice<T> { slot: Slot, timing: Timing, staffing: T }
 
-// Adds the job where it gets the boat home soonest, or leaves the route alone if it doesn't fit.
+// Adds the job where it has the best timing, or leaves the route alone if it doesn't fit.
 // Its team is drawn from those who already sail, and then from the rest, each in the order of
 // `roster`.
 pub fn add_if_it_fits(day: Day, edit route: Route, job: JobId, roster: [PersonId], edit rng: Rng) {
@@ -43,8 +43,8 @@ pub fn add_with_stand_ins(
   route = choice.staffing
 }
 
-// Of the slots that fit in the day and that `staff` finds people for, this gets the boat home
-// soonest.
+// Of the slots that fit in the day and that `staff` finds people for, this has the best timing. A
+// new job is never worth the priority of one that's already out.
 fn best_choice<T>(
   day: Day,
   route: Route,
@@ -59,6 +59,7 @@ fn best_choice<T>(
       if to.stretch != from.stretch { break }
       slot = Slot { drop_off: from.index, pick_up: to.index }
       timing = route.timing_with(day, job, slot, edit scratch) else continue
+      if timing.priority_lost > route.timing.priority_lost { continue }
       if best is some(rival) and rival.timing <= timing { continue }
 
       // A later pickup can only leave fewer people free.
@@ -76,6 +77,11 @@ fn best_choice<T>(
 fn open_gaps(day: Day, route: Route, id: JobId) -> List<Gap> {
   job = day.jobs[id]
   var aboard: Int = min(day.boat.seats, day.technicians.size), far_teams = 0, stretch = 0
+  if day.so_far is some(so_far) {
+    aboard = so_far.aboard.size
+    far_teams = so_far.out.count((other, _) => not day.can_overlap(id, other))
+  }
+
   var gaps = List<Gap>()
   for index in 0..=route.calls.size {
     if far_teams == 0 and aboard >= job.people {
@@ -85,16 +91,13 @@ fn open_gaps(day: Day, route: Route, id: JobId) -> List<Gap> {
     }
 
     call = route.calls.get(index) else break
-    other = day.jobs[call.job]
     change = match call.action {
       :drop_off => 1
       :pick_up => -1
     }
 
-    aboard -= change * other.people
-    if not day.is_within_return_time(job.turbine.position, other.turbine.position) {
-      far_teams += change
-    }
+    aboard -= change * route.teams[call.job].size
+    if not day.can_overlap(id, call.job) { far_teams += change }
   }
 
   gaps
@@ -135,8 +138,8 @@ fn with_stand_ins(
 fn team_for(day: Day, route: Route, job: JobId, slot: Slot, roster: [PersonId]) -> List<PersonId>? {
   candidates = candidates_for(day, route, slot, roster)
   seats_taken = day.technicians.size - candidates.count(one => one.needs_seat)
-  :formed(team) =
-    teams.form(day, day.jobs[job], candidates, day.boat.seats - seats_taken) else return none
+  spare_seats = if day.so_far is none { day.boat.seats - seats_taken } else { 0 }
+  :formed(team) = teams.form(day, day.jobs[job], candidates, spare_seats) else return none
   team
 }
 
@@ -146,6 +149,13 @@ fn candidates_for(day: Day, route: Route, slot: Slot, roster: [PersonId]) -> Lis
 
   var is_busy = List.filled(day.technicians.size, false)
   var has_seat = List.filled(day.technicians.size, false)
+  if day.so_far is some(so_far) {
+    for person in so_far.aboard { has_seat[person] = true }
+    for _, out in so_far.out {
+      for person in out.team { is_busy[person] = true }
+    }
+  }
+
   for index, call in route.calls {
     for person in route.teams[call.job] {
       has_seat[person] = true

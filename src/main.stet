@@ -6,7 +6,9 @@ import io
 import system
 import ./day_file
 import ./planner
+import ./refusal { Cause }
 import ./report
+import ./rules { Rule }
 
 // Plans a crew boat's drop-offs and pickups for one day at a wind farm.
 data Options {
@@ -39,8 +41,14 @@ fn main() -> u8 {
   options = cli.read<Options>("crewboat") catch e { return cli.report(e) }
   source = io.reader_or_stdin(options.file.path()).read_all() catch e { return complain(2, "{e}") }
   day = day_file.parse(source) catch mistake { return complain(2, "{mistake}") }
-  timetable = planner.plan_day(day, options.rounds) catch rule {
-    panic("a bug: the plan broke the rule that {rule.text}, so it wasn't printed")
+  timetable = planner.plan_day(day, options.rounds) catch e {
+    match e {
+      Cause(cause) => {
+        io.print_error("crewboat: {report.no_safe_plan(day, cause)}")
+        return 1
+      }
+      Rule(rule) => panic("a bug: the plan broke the rule that {rule.text}, so it wasn't printed")
+    }
   }
 
   io.write_stdout(report.text(timetable)) catch e {

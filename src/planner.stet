@@ -2,6 +2,7 @@
 // and fills the room again. The seed is fixed, so the same day always gives the same plan.
 import random { Rng }
 import ./day { Day, JobId, PersonId }
+import ./fetching
 import ./insertion
 import ./obstacles
 import ./route { Route }
@@ -16,7 +17,8 @@ const most_newcomers = 15
 // Going on from a worse route now and then gets the search out of a dead end.
 const chance_of_worse = 0.05
 
-// Fails only if the search has a bug, with the rule that its plan broke.
+// Fails with the cause if there's no safe plan, or if the search has a bug, with the rule that its
+// plan broke.
 pub fn plan_day(day: Day, rounds: Size) -> Timetable {
   claim if succeeds { result.day == day }
 
@@ -26,7 +28,7 @@ pub fn plan_day(day: Day, rounds: Size) -> Timetable {
 fn search(day: Day, rounds: Size) -> Route {
   var rng = random.new(0)
   jobs = possible_jobs(day)
-  var best = Route.empty(day)
+  var best = fetching.first_route(day)
   fill(day, edit best, jobs, least_skilled_first(day), edit rng)
   if jobs.is_empty() { return best }
 
@@ -40,16 +42,16 @@ fn search(day: Day, rounds: Size) -> Route {
 
   // A round offers room to only some of the jobs, so this offers it to them all.
   fill(day, edit best, jobs, least_skilled_first(day), edit rng)
-  seat_specialists(day, edit best, jobs, edit rng)
+  if day.so_far is none { seat_specialists(day, edit best, jobs, edit rng) }
   best
 }
 
-// The jobs that could be done if there were no others. The highest priority comes first, and then
-// the smallest job, which leaves room for more.
+// The new jobs that could be done if there were no others. The highest priority comes first, and
+// then the smallest job, which leaves room for more.
 fn possible_jobs(day: Day) -> List<JobId> {
   List
     .filled_by(day.jobs.size, job => JobId(job))
-    .filter(job => obstacles.find(day, job) is :no_room)
+    .filter(job => day.is_new(job) and obstacles.find(day, job) is :no_room)
     .sorted_by(job => (-day.jobs[job].priority, person_minutes(day, job)))
 }
 
@@ -79,9 +81,11 @@ fn shaken(day: Day, take route: Route, jobs: [JobId], edit rng: Rng) -> Route {
   newcomers = rng.sample(jobs.filter(job => not route.teams.has(job)), most_newcomers)
 
   // Drawing twice favours small changes. The route may be empty, if the search for a team gave up.
-  upper = rng.between(1, route.teams.size.clamp(1, most_removed))
-  removed = rng.sample(route.teams.keys(), rng.between(1, upper))
+  added = route.teams.keys().filter(job => day.team_out(job) is none)
+  upper = rng.between(1, added.size.clamp(1, most_removed))
+  removed = rng.sample(added, rng.between(1, upper))
   route.remove(day, removed)
+  if not day.jobs_out().is_empty() and rng.chance(0.5) { fetching.shake(day, edit route, edit rng) }
 
   var offered = removed + newcomers, roster = least_skilled_first(day)
   rng.shuffle(edit offered)
@@ -92,20 +96,26 @@ fn shaken(day: Day, take route: Route, jobs: [JobId], edit rng: Rng) -> Route {
 }
 
 // Higher is better, and each part outranks all that follow it.
-fn score(day: Day, route: Route) -> [Int; 6] {
+fn score(day: Day, route: Route) -> [Int; 8] {
   planned = route.teams.keys()
   different_teams = Set.of(route.teams.values()).size
   [
-    planned.sum(job => day.jobs[job].priority),
-    planned.sum(job => person_minutes(day, job)),
+    -route.timing.priority_lost,
+    planned.sum(job => day.jobs[job].priority) - route.timing.priority_lost,
+    planned.sum(job => person_minutes(day, job)) - route.timing.work_lost,
     -route.timing.returns,
     -route.passengers(day).size,
     -different_teams,
     -route.timing.sailing_minutes,
+    -route.timing.lateness,
   ]
 }
 
-fn person_minutes(day: Day, job: JobId) -> Int { day.jobs[job].people * day.jobs[job].minutes }
+// The work that's still to be done.
+fn person_minutes(day: Day, job: JobId) -> Int {
+  out = day.team_out(job) else return day.jobs[job].people * day.jobs[job].minutes
+  out.team.size * max(out.ready_at - day.start().1, 0)
+}
 
 // This order keeps specialists free for the jobs that need them.
 fn least_skilled_first(day: Day) -> List<PersonId> {

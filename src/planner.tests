@@ -1,7 +1,10 @@
 import ./day { Count }
+import ./refusal { Cause }
 import ./route { Slot }
 import ./sailing { Position }
-import ./samples { at, calm_day, job, minutes_between, random_day, technician }
+import ./samples {
+  at, calm_day, job, minutes_between, random_day, random_day_at_sea, resumed, technician,
+}
 
 test "a job that needs everyone gives way to two that fit together, unless it matters more" {
   var crowded = calm_day([job(10, 150, 3), job(10, 500, 2), job(12, 510)])
@@ -103,7 +106,7 @@ test "a team is kept together where that costs nothing" {
 }
 
 // Does the first two jobs in the given order, and then the third, which has to wait for the sea.
-fn score_of(order: [JobId; 2], people: [PersonId; 2]) -> [Int; 6] {
+fn score_of(order: [JobId; 2], people: [PersonId; 2]) -> [Int; 8] {
   var waiting = calm_day([job(30, 20), job(40, 20), job(50, 200, 2)])
   waiting.sea.forecast[12] = 2
   var made = Route.empty(waiting)
@@ -131,12 +134,14 @@ test "a route's score is that of the plan that it becomes" (seed: u32) {
   }
 
   expect score(busy, found) == [
+    0,
     done.sum(stop => busy.jobs[stop.job].priority),
     done.sum(stop => stop.team.size * busy.jobs[stop.job].minutes),
     -made.returns,
     -made.passengers.size,
     -Set.of(done.map(stop => stop.team.sorted())).size,
     -under_way,
+    0,
   ]
 }
 
@@ -160,8 +165,50 @@ test "when a long job gives way, its room goes to all the jobs that fit" {
   expect Set.of(left).keys() == [40, 1]
 }
 
-test "any day at all gets a plan that keeps the rules" (any_day: Day) {
-  _ = plan_day(Day { ..any_day, so_far: none }, 5)
+test "any day at all gets a plan that keeps the rules, unless it's at sea and has none" (
+  any_day: Day,
+) {
+  _ = plan_day(any_day, 5) catch Cause(cause) {
+    expect any_day.so_far is not none and refusal.find(any_day) == cause
+    return
+  }
+}
+
+test "a job that's out is finished, whatever new job that costs" {
+  var rough = calm_day([job(30, 60), job(30, 100)])
+  rough.sea.forecast[12] = 2
+  rough.back_by = at("13:00")
+  rough.jobs[1].priority = 100
+  expect plan_day(resumed(rough, "09:00", 30, [], [(0, [0], "09:50")]), 100).plan.jobs_left == []
+  expect plan_day(resumed(rough, "09:00", 30, [], [(0, [0], "09:51")]), 100).plan.jobs_left == [1]
+
+  // If it can't be finished anyway, its team is fetched just in time for the new one.
+  found = plan_day(resumed(rough, "09:00", 30, [], [(0, [0], "11:51")]), 100).plan
+  expect found.jobs_left == [0] and found.stops[0].starts == at("09:50")
+}
+
+test "a team is fetched out of turn, if that gets a new job done" {
+  // Both are ready. Ann is on the way home, so the boat would fetch Bo first.
+  var rough = calm_day([job(30, 60), job(35, 60), job(30, 140, skills: "wiring")])
+  rough.sea.forecast[12] = 2
+  rough.back_by = at("13:00")
+  at_sea = resumed(rough, "09:00", 35, [], [(0, [0], "09:00"), (1, [1], "09:00")])
+  expect plan_day(at_sea, 0).plan.stops.map(stop => stop.job) == [1, 0]
+  expect plan_day(at_sea, 100).plan.stops.map(stop => stop.job) == [0, 2, 1, 2]
+}
+
+test "nobody joins at sea, even if there are seats to spare" {
+  found = plan_day(resumed(calm_day([job(30, 60), job(30, 60)]), "09:00", 30, [2], []), 100).plan
+  expect found.passengers == [2] and found.jobs_left == []
+}
+
+test "new jobs break no rule at sea, and cost nothing of the jobs that are out" (seed: u32) {
+  set_time_limit(120s)
+  at_sea = random_day_at_sea(seed, seed % 6, 8)
+  if refusal.find(at_sea) is not none { return }
+  left = plan_day(at_sea, seed % 30).plan.jobs_left.filter(id => not at_sea.is_new(id))
+  expect left.sum(id => at_sea.jobs[id].priority)
+    == fetching.first_route(at_sea).timing.priority_lost
 }
 
 // The search doesn't promise the best plan, so these days are fixed.

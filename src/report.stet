@@ -5,6 +5,7 @@ import ./clock
 import ./day { Day, PersonId }
 import ./obstacles
 import ./plan { Plan, Stop }
+import ./refusal { Cause }
 import ./timetable { Timetable }
 import ./whereabouts { Place }
 
@@ -17,6 +18,29 @@ pub fn text(timetable: Timetable) -> Text {
     section("WHO IS WHERE", whereabouts_rows(day, plan), "There are no technicians."),
     section("LEFT FOR ANOTHER DAY", job_rows(day, plan), "Nothing."),
   ].join("\n")
+}
+
+// What's said in place of a plan: the cause, and then a line for each team that's out.
+pub fn no_safe_plan(day: Day, cause: Cause) -> Text {
+  var lines: List<Text> = [
+    match cause {
+      :return_time =>
+        "no safe plan: return time: an occupied turbine is too far from the boat, or from another"
+      :too_rough(all_aboard) => {
+        soonest = clock.format(all_aboard)
+        rough = clock.format(day.sea.first_rough_minute(day.start().1))
+        "no safe plan: too rough: everyone could be aboard by {soonest} at the earliest, but the sea is over the limit, or has no forecast, from {rough}"
+      }
+      :back_by => "no safe plan: back_by: the boat can't be home by {clock.format(day.back_by)}"
+      :not_found => "no safe plan was found, though with more than {refusal.most_teams_for_exact} teams out there may be one"
+    },
+  ]
+  for id, job in day.jobs {
+    out = day.team_out(id) else continue
+    lines.push("  {names(day, out.team)}: on {job.turbine.name} for {job.name}")
+  }
+
+  lines.join("\n")
 }
 
 fn summary(day: Day, plan: Plan) -> Text {

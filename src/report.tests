@@ -1,5 +1,5 @@
 import ./planner
-import ./samples { calm_day, job, technician }
+import ./samples { calm_day, job, resumed, technician }
 
 fn report_for(day: Day) -> Text { text(planner.plan_day(day, 0)) }
 
@@ -59,4 +59,21 @@ test "no two lists of people are printed alike" {
       }
     }
   }
+}
+
+test "no safe plan gives its cause, and says who is out and where" {
+  var rough = calm_day([job(30, 60), job(35, 60)])
+  rough.sea.forecast[12] = 2
+  at_sea = resumed(rough, "11:50", 30, [], [(1, [0, 2], "13:00"), (0, [1], "13:00")])
+  teams = "\n  Bo: on T30 for Work\n  Ann, Cai: on T35 for Work"
+  expect no_safe_plan(at_sea, :return_time)
+    == "no safe plan: return time: an occupied turbine is too far from the boat, or from another"
+      + teams
+  expect no_safe_plan(at_sea, :too_rough(24 * 60 + 6))
+    == "no safe plan: too rough: everyone could be aboard by 24:06 at the earliest, but the sea is over the limit, or has no forecast, from 12:00"
+      + teams
+  expect no_safe_plan(at_sea, :back_by)
+    == "no safe plan: back_by: the boat can't be home by 18:00" + teams
+  expect no_safe_plan(at_sea, :not_found)
+    == "no safe plan was found, though with more than 12 teams out there may be one" + teams
 }

@@ -196,6 +196,14 @@ pub fn Route.remove(edit self, day: Day, jobs: [JobId]) {
   @timing = schedule(day, edit @calls) else panic("fewer calls never take longer")
 }
 
+// Makes the same calls in another order, unless that doesn't fit or would lose priority.
+pub fn Route.reorder(edit self, day: Day, take calls: List<Call>) {
+  timing = schedule(day, edit calls) else return
+  if timing.priority_lost > @timing.priority_lost { return }
+  @calls = calls
+  @timing = timing
+}
+
 // Gives all of a passenger's jobs to someone who was ashore.
 pub fn Route.hand_over(edit self, leaver: PersonId, joiner: PersonId) {
   for _, edit team in @teams {
