@@ -2,7 +2,7 @@
 import json
 import unicode
 import ./clock
-import ./day { Day, PersonId }
+import ./day { Day, JobId, PersonId }
 import ./obstacles
 import ./plan { Plan, Stop }
 import ./refusal { Cause }
@@ -44,8 +44,8 @@ pub fn no_safe_plan(day: Day, cause: Cause) -> Text {
 }
 
 fn summary(day: Day, plan: Plan) -> Text {
-  done = day.jobs.size - plan.jobs_left.size
-  "Jobs planned: {done} of {day.jobs.size}. Technicians sailing: {plan.passengers.size} of {day.technicians.size}.\n"
+  to_do = day.jobs.size - (day.so_far?.done.size else 0)
+  "Jobs planned: {to_do - plan.jobs_left.size} of {to_do}. Technicians sailing: {plan.passengers.size} of {day.technicians.size}.\n"
 }
 
 fn section(title: Str, rows: [List<Text>], if_empty: Str) -> Text {
@@ -57,26 +57,33 @@ fn section(title: Str, rows: [List<Text>], if_empty: Str) -> Text {
 }
 
 fn timetable_rows(day: Day, plan: Plan) -> List<List<Text>> {
-  if plan.stops.is_empty() { return [] }
+  if plan.stops.is_empty() and day.so_far is none { return [] }
   harbour = day.harbour.name
   everyone = names(day, plan.passengers)
   var rows: List<List<Text>> = [
     ["Arrive", "Transfer", "Leave", "Place", "Waves", "Aboard", "Action", "Job", "Who"],
-    [
-      "-",
-      "-",
-      clock.format(plan.leaves),
-      harbour,
-      "-",
-      "{plan.passengers.size}",
-      "board",
-      "-",
-      everyone,
-    ],
+    first_row(day, plan),
   ]
   for stop in plan.stops { rows.push(stop_row(day, stop)) }
   rows.push([clock.format(plan.returns), "-", "-", harbour, "-", "0", "land", "-", everyone])
   rows
+}
+
+fn first_row(day: Day, plan: Plan) -> List<Text> {
+  place = day.so_far?.boat_at else day.harbour
+  action = if day.so_far is none { "board" } else { "resume" }
+  aboard = plan.passengers.filter(person => not day.starts_out(person))
+  [
+    "-",
+    "-",
+    clock.format(plan.leaves),
+    place.name,
+    "-",
+    "{aboard.size}",
+    action,
+    "-",
+    names(day, aboard),
+  ]
 }
 
 fn stop_row(day: Day, stop: Stop) -> List<Text> {
@@ -107,7 +114,9 @@ fn whereabouts_rows(day: Day, plan: Plan) -> List<List<Text>> {
 
     var from = plan.leaves
     for spell in whereabouts.spells(plan, person) {
-      if spell.until == from { continue }
+      // A boat that resumes beside the harbour may be home at once, and its passengers still get a
+      // line.
+      if spell.until == from and plan.leaves < plan.returns { continue }
       times = "{clock.format(from)}-{clock.format(spell.until)}"
       rows.push([technician.name, times, describe(day, spell.place)])
       from = spell.until
@@ -129,11 +138,18 @@ fn describe(day: Day, place: Place) -> Text {
 fn job_rows(day: Day, plan: Plan) -> List<List<Text>> {
   plan.jobs_left.map(id => {
     job = day.jobs[id]
-    [job.name, job.turbine.name, obstacles.find(day, id).text(job)]
+    [job.name, job.turbine.name, reason_left(day, plan, id)]
   })
 }
 
+fn reason_left(day: Day, plan: Plan, id: JobId) -> Text {
+  out = day.team_out(id) else return obstacles.find(day, id).text(day.jobs[id])
+  pick_up = plan.stops.first_where(stop => stop.job == id) else panic("every team is fetched")
+  "cut short with {out.ready_at - pick_up.starts} min left"
+}
+
 fn names(day: Day, people: [PersonId]) -> Text {
+  if people.is_empty() { return "-" }
   people.map(person => as_list_item(day.technicians[person].name)).join(", ")
 }
 

@@ -77,3 +77,40 @@ test "no safe plan gives its cause, and says who is out and where" {
   expect no_safe_plan(at_sea, :not_found)
     == "no safe plan was found, though with more than 12 teams out there may be one" + teams
 }
+
+test "a report from sea starts at now, and leaves out what's done" {
+  var rough = calm_day([job(30, 60), job(35, 60), job(30, 60, skills: "gears")])
+  rough.sea.forecast[12] = 2
+  expect report_for(resumed(rough, "11:00", 32, [2], [(1, [0], "13:00")], done: [0])) == """
+    Jobs planned: 0 of 2. Technicians sailing: 2 of 3.
+
+    TIMETABLE
+    Arrive  Transfer  Leave  Place    Waves   Aboard  Action   Job   Who
+    -       -         11:00  T32      -       1       resume   -     Cai
+    11:03   11:50     12:00  T35      1.00 m  2       pick up  Work  Ann
+    12:35   -         -      Harbour  -       0       land     -     Ann, Cai
+
+    WHO IS WHERE
+    Ann  11:00-11:50  on T35 for Work
+    Ann  11:50-12:00  crossing from T35
+    Ann  12:00-12:35  aboard
+    Bo   all day      ashore
+    Cai  11:00-12:35  aboard
+
+    LEFT FOR ANOTHER DAY
+    Work  T35  cut short with 70 min left
+    Work  T30  it needs someone who is ashore
+
+    """
+}
+
+test "a boat at sea comes home, even with nothing to do and nobody aboard" {
+  expect report_for(resumed(calm_day([]), "11:00", 30, [], [])).contains("""
+    -       -         11:00  T30      -      0       resume  -    -
+    11:30   -         -      Harbour  -      0       land    -    -
+    """)
+}
+
+test "a passenger is listed even if the way home takes no time" {
+  expect report_for(resumed(calm_day([]), "11:00", 0, [1], [])).contains("Bo   11:00-11:00  aboard")
+}

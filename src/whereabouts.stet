@@ -8,7 +8,7 @@ pub type Place = aboard | stepping_off(JobId) | on_turbine(JobId) | stepping_abo
 // A spell lasts from the end of the one before it, or for the first, from when the boat leaves.
 pub data Spell { place: Place, until: Minute }
 
-// Returns a passenger's spells, from harbour to harbour. Some may take no time.
+// Returns a passenger's spells, from the start of the plan to the harbour. Some may take no time.
 pub fn spells(plan: Plan, person: PersonId) -> List<Spell> {
   var found = List<Spell>()
   for stop in plan.stops {
