@@ -2,9 +2,11 @@
 import json { Json }
 import unicode
 import ./clock { Minute }
-import ./day { Boat, Count, Day, Job, Site, Technician }
+import ./day { Boat, Count, Day, Job, JobId, PersonId, Site, SoFar, TeamOut, Technician }
 import ./sailing { Coordinate, Knots, Position }
 import ./waves { Height, Sea }
+
+part so_far_file
 
 // `field` is a path such as jobs[2].turbine.
 pub data Mistake { field: Text, problem: Text }
@@ -38,6 +40,7 @@ data DayEntry is Json {
   turbines: List<SiteEntry>,
   technicians: List<TechnicianEntry>,
   jobs: List<JobEntry>,
+  so_far: SoFarEntry? = none,
 }
 
 data SiteEntry { name: Name, east_m: Coordinate, north_m: Coordinate }
@@ -67,7 +70,10 @@ spec fn DayEntry.describes(self, day: Day) -> Bool {
     and day.technicians.size == @technicians.size
     and day.jobs.size == @jobs.size
     and (every id, technician in @technicians { technician.describes(day.technicians[id]) })
-    and every id, job in @jobs { job.describes(day.jobs[id], @turbines) }
+    and every id, job in @jobs {
+      job.describes(day.jobs[id])
+        and is_listed(@turbines, name_key(job.turbine), day.jobs[id].turbine)
+    }
 }
 
 // An hour has a forecast just if the file gives it one, and the height is the file's.
@@ -94,13 +100,12 @@ spec fn TechnicianEntry.describes(self, technician: Technician) -> Bool {
   technician.name == @name and are_keys(technician.skills, @skills)
 }
 
-spec fn JobEntry.describes(self, job: Job, turbines: [SiteEntry]) -> Bool {
+spec fn JobEntry.describes(self, job: Job) -> Bool {
   job.name == @name
     and job.minutes == @minutes
     and job.people == @people
     and job.priority == @priority
     and are_keys(job.skills, @skills)
-    and is_listed(turbines, name_key(@turbine), job.turbine)
 }
 
 spec fn is_listed(turbines: [SiteEntry], key: Str, site: Site) -> Bool {
@@ -126,6 +131,10 @@ pub fn parse(source: [u8]) -> Day {
     fail Mistake { field: "back_by", problem: "must be later than leave_after, on the same day" }
   }
 
+  sea = parse_sea(entry.waves_m, entry.wave_limit_m)
+  technicians = parse_technicians(entry.technicians)
+  sites = parse_turbines(entry.turbines)
+  jobs = parse_jobs(entry.jobs, sites)
   Day {
     harbour: entry.harbour.site(),
     boat: Boat {
@@ -136,9 +145,13 @@ pub fn parse(source: [u8]) -> Day {
     leave_after,
     back_by,
     return_minutes: entry.return_minutes,
-    sea: parse_sea(entry.waves_m, entry.wave_limit_m),
-    technicians: parse_technicians(entry.technicians),
-    jobs: parse_jobs(entry.jobs, entry.turbines),
+    sea,
+    technicians,
+    jobs,
+    so_far: match entry.so_far {
+      some(given) => parse_so_far(given, entry.keys(), sites, entry.boat.seats)
+      none => none
+    },
   }
 }
 
@@ -206,16 +219,17 @@ fn check_jobs_differ(entries: [JobEntry]) {
   var keys = Set<(Text, Text)>()
   for index, entry in entries {
     if not keys.add((name_key(entry.name), name_key(entry.turbine))) {
-      name = "{unicode.trim(entry.name)} at {unicode.trim(entry.turbine)}"
-      fail listed_twice("jobs", index, name)
+      fail listed_twice("jobs", index, job_title(entry.name, entry.turbine))
     }
   }
 }
 
-fn parse_jobs(entries: [JobEntry], turbines: [SiteEntry]) -> List<Job> {
+fn job_title(name: Str, turbine: Str) -> Text { "{unicode.trim(name)} at {unicode.trim(turbine)}" }
+
+// Returns each turbine by its name's key.
+fn parse_turbines(turbines: [SiteEntry]) -> Map<Text, Site> {
   claim if succeeds {
-    result.size == entries.size
-      and every id, entry in entries { entry.describes(result[id], turbines) }
+    every known, site in result { is_listed(turbines, known, site) }
   }
 
   var sites = Map<Text, Site>()
@@ -225,17 +239,31 @@ fn parse_jobs(entries: [JobEntry], turbines: [SiteEntry]) -> List<Job> {
     sites[key] = turbines[index].site()
   }
 
+  sites
+}
+
+fn find_turbine(field: Str, name: Str, sites: Map<Text, Site>) -> Site {
+  sites.get(name_key(name))
+    else fail Mistake { field, problem: "{json.quote(name)} isn't one of the turbines" }
+}
+
+fn parse_jobs(entries: [JobEntry], sites: Map<Text, Site>) -> List<Job> {
+  claim if succeeds {
+    result.size == entries.size and every id, entry in entries {
+      entry.describes(result[id]) and sites.get(name_key(entry.turbine)) == result[id].turbine
+    }
+  }
+
   check_jobs_differ(entries)
   var jobs = List<Job>()
   for index, entry in entries {
     invariant jobs.size == index
-    invariant every id in 0..index { entries[id].describes(jobs[id], turbines) }
-
-    turbine = sites.get(name_key(entry.turbine)) else fail Mistake {
-      field: "jobs[{index}].turbine",
-      problem: "{json.quote(entry.turbine)} isn't one of the turbines",
+    invariant every id in 0..index {
+      entries[id].describes(jobs[id])
+        and sites.get(name_key(entries[id].turbine)) == jobs[id].turbine
     }
 
+    turbine = find_turbine("jobs[{index}].turbine", entry.turbine, sites)
     jobs.push(Job {
       name: entry.name,
       turbine,

@@ -1,4 +1,4 @@
-import ./samples { calm_day, file_for, random_day }
+import ./samples { calm_day, file_for, random_day, random_day_at_sea }
 
 const example: Str = embed "../examples/day.json"
 
@@ -26,7 +26,7 @@ test "a likely day is read just as it was written" (seed: u32) {
 
 test "so is a day with any numbers at all" (numbers: Day) {
   // Generated names are seldom valid or distinct, so these take their place.
-  var written = Day { ..numbers, so_far: none }
+  var written = copy numbers
   written.harbour.name = "Harbour"
   for id, edit technician in written.technicians {
     technician = Technician { name: "P{id}", skills: ["s{id}", "first aid"] }
@@ -36,6 +36,15 @@ test "so is a day with any numbers at all" (numbers: Day) {
     job.name = "Service"
     job.turbine.name = "T{id}"
     job.skills = ["s{id}"]
+  }
+
+  // People are read into the order of the day's list.
+  if written.so_far is some(given) {
+    var so_far = copy given
+    so_far.boat_at.name = "Here"
+    so_far.aboard.sort()
+    for _, edit out in so_far.out { out.team = out.team.sorted() }
+    written.so_far = so_far
   }
 
   expect parse(file_for(written)) == written
@@ -170,4 +179,77 @@ test "every kind of space is a space, and what's invisible is nothing" {
       .replace(`"turbine": "A2"`, "\"turbine\": \"{c}A2\"")
     expect parse(pasted) == parse(example)
   }
+}
+
+test "a day at sea is read just as it was written" (seed: u32) {
+  written = random_day_at_sea(seed, seed % 5, 3)
+  expect parse(file_for(written)) == written
+}
+
+const replan: Str = embed "../examples/replan.json"
+
+// Returns what's wrong with the example of a replan, once `from` is replaced by `to` in its
+// `so_far`.
+fn complaint_at_sea(from: Str, to: Str) -> Text {
+  (before, some(so_far)) = replan.cut_text(`"so_far"`) else panic("it has one")
+  _ = parse(before + `"so_far"` + so_far.replace(from, to)) catch e { return "{e}" }
+  "nothing"
+}
+
+test "so_far names only people, turbines and jobs that the day has" {
+  expect complaint_at_sea("Fay", "Flo") == `so_far.aboard[1]: "Flo" isn't one of the technicians`
+  expect complaint_at_sea("Eli", "Ed") == `so_far.out[1].team[1]: "Ed" isn't one of the technicians`
+  expect complaint_at_sea(`at": "B3"`, `at": "Harbour"`)
+    == `so_far.boat_at: "Harbour" isn't one of the turbines`
+  expect complaint_at_sea("A2", "A9") == `so_far.out[1].turbine: "A9" isn't one of the turbines`
+  expect complaint_at_sea("A2", "B1") == `so_far.out[1]: "Gearbox oil at B1" isn't one of the jobs`
+  expect complaint_at_sea("Yaw", "Pitch")
+    == `so_far.done[0]: "Pitch sensor at B3" isn't one of the jobs`
+  expect complaint_at_sea(each("Gearbox oil", "Fay", "A2"), each("", " ")).ends_with("isn't blank")
+}
+
+test "its names are compared like any others" {
+  changed = replan
+    .replace(`["Dee", "Fay"]`, `["FAY", " dee"]`)
+    .replace(`"job": "Gearbox oil", "turbine": "A2"`, `"job": "gearbox  oil", "turbine": "a2"`)
+    .replace(`"boat_at": "B3"`, `"boat_at": "b\u200b3"`)
+  expect changed != replan and parse(changed) == parse(replan)
+}
+
+test "it names nobody and no job twice" {
+  expect complaint_at_sea("Fay", "dee") == `so_far.aboard[1]: "dee" is listed twice`
+  for twin in ["Dee", "Ann", "Cai"] {
+    expect complaint_at_sea("Eli", twin) == "so_far.out[1].team[1]: \"{twin}\" is listed twice"
+  }
+
+  gearbox = `"Gearbox oil", "turbine": "A2"`
+  expect complaint_at_sea(`"Converter fault", "turbine": "A1"`, gearbox)
+    == `so_far.out[1]: "Gearbox oil at A2" is listed twice`
+  expect complaint_at_sea(`"Yaw sensor", "turbine": "B3"`, gearbox)
+    == `so_far.done[0]: "Gearbox oil at A2" is listed twice`
+  expect complaint_at_sea(`"done": [`, `"done": [{"job": "Yaw sensor", "turbine": "B3"}, `)
+    == `so_far.done[1]: "Yaw sensor at B3" is listed twice`
+}
+
+test "no team is empty, and everyone has a seat" {
+  expect complaint_at_sea(`"Cai", "Eli"`, "")
+    == `so_far.out[1].team: "Gearbox oil" has an empty team`
+  expect complaint_at_sea(`"Eli"`, `"Eli", "Gus"`)
+    == "so_far: has 7 passengers, which is more than the boat's seats (6)"
+}
+
+test "its fields are all required, and its times are HH:MM" {
+  field = each(
+    `"now": "10:30",`,
+    `"boat_at": "B3",`,
+    `"aboard": ["Dee", "Fay"],`,
+    `, "team": ["Cai", "Eli"]`,
+    `, "ready_at": "14:00"`,
+    `, "turbine": "B3"`,
+    ",\n    " + `"done": [{"job": "Yaw sensor", "turbine": "B3"}]`,
+  )
+  expect complaint_at_sea(field, "").ends_with(": is needed")
+  expect complaint_at_sea("10:30", "10.30") == `so_far.now: "10.30" isn't a time such as 07:30`
+  expect complaint_at_sea("14:00", "2pm")
+    == `so_far.out[1].ready_at: "2pm" isn't a time such as 07:30`
 }

@@ -171,9 +171,15 @@ pub fn file_for(day: Day) -> Text {
     if forecast is some(height) { waves.push("\"{hour.zero_pad(2)}:00\": {height}") }
   }
 
-  turbines = Set.of(day.jobs.map(work => site_json(work.turbine))).keys()
+  var sites = day.jobs.map(work => work.turbine), rest = ""
+  if day.so_far is some(so_far) {
+    sites.push(so_far.boat_at)
+    rest = ", \"so_far\": {so_far_json(day, so_far)}"
+  }
+
+  turbines = Set.of(sites.map(site_json)).keys()
   technicians =
-    day.technicians.map(one => "\{\"name\": \"{one.name}\", \"skills\": {skills_json(one.skills)}}")
+    day.technicians.map(one => "\{\"name\": \"{one.name}\", \"skills\": {texts_json(one.skills)}}")
   """
     \{
       "harbour": {site_json(day.harbour)},
@@ -189,9 +195,35 @@ pub fn file_for(day: Day) -> Text {
       "waves_m": \{{waves.reversed().join(", ")}},
       "turbines": [{turbines.sorted().join(", ")}],
       "technicians": [{technicians.join(", ")}],
-      "jobs": [{day.jobs.map(job_json).join(", ")}]
+      "jobs": [{day.jobs.map(job_json).join(", ")}]{rest}
     }
     """
+}
+
+fn so_far_json(day: Day, so_far: SoFar) -> Text {
+  out = so_far.out.map((id, one) => {
+    ready_at = clock.format(one.ready_at)
+    "\{{job_fields(day, id)}, \"team\": {people_json(day, one.team)}, \"ready_at\": \"{ready_at}\"}"
+  })
+
+  done = so_far.done.map(id => "\{{job_fields(day, id)}}")
+  """
+    \{
+      "now": "{clock.format(so_far.now)}",
+      "boat_at": "{so_far.boat_at.name}",
+      "aboard": {people_json(day, so_far.aboard)},
+      "out": [{out.join(", ")}],
+      "done": [{done.join(", ")}]
+    }
+    """
+}
+
+fn job_fields(day: Day, id: JobId) -> Text {
+  "\"job\": \"{day.jobs[id].name}\", \"turbine\": \"{day.jobs[id].turbine.name}\""
+}
+
+fn people_json(day: Day, people: [PersonId]) -> Text {
+  texts_json(people.reversed().map(person => day.technicians[person].name))
 }
 
 fn site_json(place: Site) -> Text {
@@ -206,10 +238,10 @@ fn job_json(work: Job) -> Text {
       "turbine": "{work.turbine.name}",
       "minutes": {work.minutes},
       "people": {work.people},
-      "skills": {skills_json(work.skills)},
+      "skills": {texts_json(work.skills)},
       "priority": {work.priority}
     }
     """
 }
 
-fn skills_json(skills: [Text]) -> Text { "[" + skills.map(skill => "\"{skill}\"").join(", ") + "]" }
+fn texts_json(texts: [Text]) -> Text { "[" + texts.map(text => "\"{text}\"").join(", ") + "]" }
