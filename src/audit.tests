@@ -1,10 +1,11 @@
 // Follows a printed plan minute by minute, as a coordinator would, and checks it against the spec.
 // It uses none of the program's rules, so it also covers them, the reading and the printing.
-import ./day { Day, Site }
+import ./day { Day, Site, TeamOut }
 import ./day_file
 import ./planner
+import ./refusal
 import ./report
-import ./samples { file_for, random_day }
+import ./samples { file_for, random_day, random_day_at_sea }
 
 // A line of the timetable. A harbour's line has one time, which stands for all three.
 data Row {
@@ -44,7 +45,7 @@ fn read_rows(day: Day, printed: Str) -> List<Row> {
       aboard: number(cells[5]),
       action: cells[6],
       job: cells[7],
-      who: cells[8].split_text(", ").map(name => copy name),
+      who: cells[8].split_text(", ").filter(name => name != "-").map(name => copy name),
     }
   })
 }
@@ -76,11 +77,37 @@ fn boat_at(rows: [Row], minute: Int) -> (F64, F64) {
   (from.0 + (to.0 - from.0) * share, from.1 + (to.1 - from.1) * share)
 }
 
+fn names(day: Day, people: [Size]) -> List<Text> { people.map(id => day.technicians[id].name) }
+
+// The drop-offs that came before the timetable, as if each had just ended.
+fn earlier_rows(day: Day) -> List<Row> {
+  so_far = day.so_far else return []
+  so_far.out.map((id, out) => Row {
+    arrives: so_far.now,
+    starts: so_far.now,
+    leaves: so_far.now,
+    site: day.jobs[id].turbine,
+    waves: "",
+    aboard: 0,
+    action: "drop off",
+    job: day.jobs[id].name,
+    who: names(day, out.team),
+  })
+}
+
 fn check_legs(day: Day, rows: [Row]) {
   last = rows[rows.size - 1]
-  expect day.leave_after <= rows[0].leaves and last.arrives <= day.back_by
-  expect rows[0].aboard == rows[0].who.size <= day.boat.seats and last.who == rows[0].who
-  expect rows[0].site == day.harbour and last.site == day.harbour and last.aboard == 0
+  if day.so_far is some(so_far) {
+    expect rows[0].action == "resume" and rows[0].who == names(day, so_far.aboard)
+    expect rows[0].leaves == so_far.now and rows[0].site == so_far.boat_at
+  } else {
+    expect day.leave_after <= rows[0].leaves and rows[0].site == day.harbour
+  }
+
+  expect last.who.sorted() == (rows[0].who + earlier_rows(day).flat_map(row => row.who)).sorted()
+  expect day.so_far is not none or last.who == rows[0].who
+  expect rows[0].aboard == rows[0].who.size and last.who.size <= day.boat.seats
+  expect last.site == day.harbour and last.aboard == 0 and last.arrives <= day.back_by
   for at in 1..rows.size {
     needed = minutes_apart(day, point(rows[at - 1].site), point(rows[at].site))
     expect needed <= F64(rows[at].arrives - rows[at - 1].leaves)
@@ -90,6 +117,10 @@ fn check_legs(day: Day, rows: [Row]) {
 
 fn check_transfers(day: Day, rows: [Row]) {
   var aboard = Set.of(rows[0].who), left_at = Map<Text, Text>()
+  for row in earlier_rows(day) {
+    for name in row.who { left_at[name] = row.site.name }
+  }
+
   for row in rows[1..rows.size - 1] {
     expect row.leaves - row.starts == day.boat.transfer_minutes
     hours = day.sea.forecast[row.starts / 60..(row.leaves - 1) / 60 + 1]
@@ -111,8 +142,19 @@ fn check_transfers(day: Day, rows: [Row]) {
 }
 
 fn check_jobs(day: Day, rows: [Row], left: [List<Text>]) {
-  for job in day.jobs {
+  for id, job in day.jobs {
     calls = rows.filter(row => row.job == job.name)
+    listed = left.filter(cells => cells[0] == job.name)
+    if day.so_far is some(so_far) and so_far.done.has(id) {
+      expect calls.is_empty() and listed.is_empty()
+      continue
+    }
+
+    if day.so_far is some(so_far) and so_far.out.get(id) is some(out) {
+      check_job_out(day, out, calls, listed)
+      continue
+    }
+
     expect left.count(cells => cells[0] == job.name) == Int(calls.is_empty())
     expect left.all(cells => cells[0] != job.name or cells[1] == job.turbine.name)
     if calls.is_empty() { continue }
@@ -124,22 +166,40 @@ fn check_jobs(day: Day, rows: [Row], left: [List<Text>]) {
   }
 }
 
-// Just those who have a job sail, the rest are listed as ashore, and the first line adds up.
+fn check_job_out(day: Day, out: TeamOut, calls: [Row], listed: [List<Text>]) {
+  expect calls.map(row => (row.action, row.who)) == [("pick up", names(day, out.team))]
+  if calls[0].starts >= out.ready_at {
+    expect listed.is_empty()
+  } else {
+    reason = "cut short with {out.ready_at - calls[0].starts} min left"
+    expect listed == [[calls[0].job, calls[0].site.name, reason]]
+  }
+}
+
+// Just those who have a job or are already at sea sail, the rest are listed as ashore, and the
+// first line adds up.
 fn check_totals(day: Day, rows: [Row], printed: Str) {
   drop_offs = rows.filter(row => row.action == "drop off")
-  working = Set.of(drop_offs.flat_map(row => row.who))
-  expect Set.of(rows.first()?.who else []) == working
+  var working = Set.of(drop_offs.flat_map(row => row.who))
+  var planned = drop_offs.size, to_do = day.jobs.size
+  if day.so_far is some(so_far) {
+    working = Set.of(names(day, so_far.aboard) + earlier_rows(day).flat_map(row => row.who))
+    planned += so_far.out.size - printed.count("cut short")
+    to_do -= so_far.done.size
+  }
+
+  expect Set.of(rows.last()?.who else []) == working
   expect cells_under("WHO IS WHERE", printed)
       .filter(cells => cells[2] == "ashore")
       .map(cells => cells[0])
     == day.technicians.map(technician => technician.name).filter(name => not working.has(name))
-  expect printed.starts_with("Jobs planned: {drop_offs.size} of {day.jobs.size}. ")
+  expect printed.starts_with("Jobs planned: {planned} of {to_do}. ")
   expect printed.contains(". Technicians sailing: {working.size} of {day.technicians.size}.\n")
 }
 
-fn check_minute(day: Day, rows: [Row], spells: [Spell], name: Text, minute: Int) {
+fn check_minute(day: Day, rows: [Row], history: [Row], spells: [Spell], name: Text, minute: Int) {
   var place = "aboard"
-  if rows[1..].last_where(row => row.starts <= minute and row.who.has(name)) is some(row) {
+  if history.last_where(row => row.starts <= minute and row.who.has(name)) is some(row) {
     if row.action == "drop off" {
       place = if minute < row.leaves {
         "crossing to {row.site.name}"
@@ -160,9 +220,7 @@ fn check_minute(day: Day, rows: [Row], spells: [Spell], name: Text, minute: Int)
   expect listed.map(spell => spell.place) == [place]
 }
 
-test "a printed plan is safe and true in every minute" (seed: u32) {
-  set_time_limit(120s)
-  planned = random_day(seed, 12, 6)
+fn check_printed_plan(planned: Day) {
   printed = report.text(planner.plan_day(day_file.parse(file_for(planned)), 20))
   rows = read_rows(planned, printed)
   check_jobs(planned, rows, cells_under("LEFT FOR ANOTHER DAY", printed))
@@ -171,10 +229,23 @@ test "a printed plan is safe and true in every minute" (seed: u32) {
   check_legs(planned, rows)
   check_transfers(planned, rows)
   spells = read_spells(printed)
-  expect spells.all(spell => rows[0].who.has(spell.name))
-  for name in rows[0].who {
+  passengers = rows[rows.size - 1].who
+  expect spells.all(spell => passengers.has(spell.name))
+  history = earlier_rows(planned) + rows[1..]
+  for name in passengers {
     for minute in rows[0].leaves..rows[rows.size - 1].arrives {
-      check_minute(planned, rows, spells, name, minute)
+      check_minute(planned, rows, history, spells, name, minute)
     }
   }
+}
+
+test "a printed plan is safe and true in every minute" (seed: u32) {
+  set_time_limit(120s)
+  check_printed_plan(random_day(seed, 12, 6))
+}
+
+test "so is one that starts at sea" (seed: u32) {
+  set_time_limit(120s)
+  at_sea = random_day_at_sea(seed, seed % 5, 8)
+  if refusal.find(at_sea) is none { check_printed_plan(at_sea) }
 }

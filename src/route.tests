@@ -1,4 +1,5 @@
-import ./samples { at, calm_day, job, resumed }
+import random
+import ./samples { at, calm_day, job, random_day_at_sea, resumed }
 import ./timetable
 
 fn two_jobs() -> Day { calm_day([job(30, 60), job(35, 30)]) }
@@ -107,4 +108,29 @@ test "teams that are out don't wait through a rough hour" {
   out = [(JobId(0), List.filled(1, PersonId(0)), "14:00")]
   expect Route.fetching(resumed(rough, "11:45", 35, [], out), [0]) is not none
   expect Route.fetching(resumed(rough, "11:46", 35, [], out), [0]) is none
+}
+
+// This checks the pass that works backward against the one that works forward.
+test "an order is timed whenever it fits, and nobody who's cut short could have a minute more" (
+  seed: u32,
+) {
+  at_sea = random_day_at_sea(seed, 2, 2)
+  var rng = random.new(seed)
+  var calls = at_sea.jobs_out().map(id => Call { action: :pick_up, job: id })
+  for id in 0..at_sea.jobs.size {
+    if not at_sea.is_new(id) { continue }
+    off = rng.between(0, calls.size)
+    calls.insert(off, Call { action: :drop_off, job: id })
+    calls.insert(rng.between(off + 1, calls.size), Call { action: :pick_up, job: id })
+  }
+
+  fits = set_earliest_times(at_sea, edit calls, 2) is not none
+  expect (schedule(at_sea, edit calls) is not none) == fits
+  for index, call in calls {
+    if fits and at_sea.team_out(call.job) is some(out) and call.starts < out.ready_at {
+      var later = copy calls
+      later[index].starts += 1
+      expect set_earliest_times(at_sea, edit later, 2) is none
+    }
+  }
 }
