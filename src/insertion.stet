@@ -17,10 +17,23 @@ data Choice<T> { slot: Slot, timing: Timing, staffing: T }
 
 // Adds the job where it has the best timing, or leaves the route alone if it doesn't fit.
 // Its team is drawn from those who already sail, and then from the rest, each in the order of
-// `roster`.
-pub fn add_if_it_fits(day: Day, edit route: Route, job: JobId, roster: [PersonId], edit rng: Rng) {
-  choice = best_choice(day, route, job, edit rng, slot => team_for(day, route, job, slot, roster))
-    else return
+// `roster`. If `is_hasty`, it looks at only about half of the gaps.
+pub fn add_if_it_fits(
+  day: Day,
+  edit route: Route,
+  job: JobId,
+  roster: [PersonId],
+  edit rng: Rng,
+  is_hasty: Bool = false,
+) {
+  choice = best_choice(
+    day,
+    route,
+    job,
+    is_hasty,
+    edit rng,
+    slot => team_for(day, route, job, slot, roster),
+  ) else return
   route.add(day, job, choice.slot, choice.staffing)
 }
 
@@ -37,6 +50,7 @@ pub fn add_with_stand_ins(
     day,
     route,
     job,
+    false,
     edit rng,
     slot => with_stand_ins(day, copy route, job, slot, roster),
   ) else return
@@ -49,10 +63,12 @@ fn best_choice<T>(
   day: Day,
   route: Route,
   job: JobId,
+  is_hasty: Bool,
   edit rng: Rng,
   staff: fn(Slot) -> T?,
 ) -> Choice<T>? {
-  gaps = gaps_to_try(open_gaps(day, route, job), route.calls.size, edit rng)
+  var gaps = gaps_to_try(open_gaps(day, route, job), route.calls.size, edit rng)
+  if is_hasty { gaps.retain(_ => rng.chance(0.5)) }
   var best: Choice<T>? = none, scratch = List<Call>()
   for first, from in gaps {
     for to in gaps[first..] {

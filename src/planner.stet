@@ -91,6 +91,12 @@ fn shaken(day: Day, take route: Route, jobs: [JobId], edit rng: Rng) -> Route {
   rng.shuffle(edit offered)
   if rng.chance(0.5) { offered.sort_by(job => -day.jobs[job].priority) }
   if rng.chance(0.5) { rng.shuffle(edit roster) }
+
+  // At sea, a job's best slot is often one that spares a team that's out and blocks the next job.
+  if day.so_far is not none and offered.first() is some(job) and rng.chance(0.3) {
+    insertion.add_if_it_fits(day, edit route, job, roster, edit rng, is_hasty: true)
+  }
+
   fill(day, edit route, offered, roster, edit rng)
   route
 }

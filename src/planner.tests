@@ -198,6 +198,16 @@ test "a team is fetched out of turn, if that gets a new job done" {
   expect plan_day(at_sea, 100).plan.stops.map(stop => stop.job) == [0, 2, 1, 2]
 }
 
+test "a team that can't finish is fetched early, if two new jobs then fit" {
+  // Either job alone is best done by Bo, while Ann works to the end.
+  var rough = calm_day([job(30, 60), job(30, 100), job(30, 100)])
+  rough.sea.forecast[12] = 2
+  rough.back_by = at("13:00")
+  at_sea = resumed(rough, "09:00", 30, [1], [(0, [0], "14:00")])
+  expect plan_day(at_sea, 0).plan.jobs_left == [0, 2]
+  expect plan_day(at_sea, 300).plan.jobs_left == [0]
+}
+
 test "nobody joins at sea, even if there are seats to spare" {
   found = plan_day(resumed(calm_day([job(30, 60), job(30, 60)]), "09:00", 30, [2], []), 100).plan
   expect found.passengers == [2] and found.jobs_left == []
