@@ -46,7 +46,10 @@ pub fn schedule(day: Day, edit calls: [Call]) -> Timing? {
 // has to be calm, and it takes equally long whenever it starts. So it's timed first, and then put
 // off as a whole until a calm spell that's long enough. If teams are already out, the first outing
 // is under way, and can't be put off.
-fn set_earliest_times(day: Day, edit calls: [Call], already_out: Size) -> Timing? {
+//
+// It's inline so that a day from the harbour, which spends most of its time here, skips those
+// tests.
+inline fn set_earliest_times(day: Day, edit calls: [Call], already_out: Size) -> Timing? {
   (origin, began) = day.start()
   var now: Size = began, place = origin, sailing_minutes: Size = 0
   var teams_out: Int = already_out, outing_start = 0
@@ -60,7 +63,7 @@ fn set_earliest_times(day: Day, edit calls: [Call], already_out: Size) -> Timing
       :drop_off => teams_out += 1
       :pick_up => {
         teams_out -= 1
-        is_fetch = day.team_out(calls[at].job) is not none
+        is_fetch = already_out > 0 and day.team_out(calls[at].job) is not none
         now = max(
           now,
           if is_fetch { calls[at].starts } else { work_ends(day, calls[..at], calls[at].job) },
