@@ -69,6 +69,12 @@ spec fn DayEntry.describes(self, day: Day) -> Bool {
     and @harbour.describes(day.harbour)
     and day.technicians.size == @technicians.size
     and day.jobs.size == @jobs.size
+    and match @so_far {
+      some(given) => day.so_far is some(so_far)
+        and given.describes(so_far, @keys())
+        and is_listed(@turbines, name_key(given.boat_at), so_far.boat_at)
+      none => day.so_far is none
+    }
     and (every id, technician in @technicians { technician.describes(day.technicians[id]) })
     and every id, job in @jobs {
       job.describes(day.jobs[id])

@@ -107,7 +107,8 @@ pub proof fn no_possible_job_is_written_off(possible: Timetable, off: Size) {
   require off < stops.size, stops[off].action is :drop_off
 
   claim if find(day, stops[off].job) returns obstacle {
-    obstacle is :no_room | :skills_too_spread | :team_not_found | :someone_ashore
+    obstacle is :no_room | :skills_too_spread | :team_not_found
+      or (obstacle is :someone_ashore and day.so_far is not none)
   }
 
   timetable.every_team_suits_its_job(possible, off)
@@ -133,7 +134,7 @@ pub proof fn no_possible_job_is_written_off(possible: Timetable, off: Size) {
     sailing.enough_time(
       day.boat.speed,
       stops[off].arrives - possible.plan.leaves,
-      day.harbour.position,
+      day.start().0,
       job.turbine.position,
     )
     sailing.enough_time(

@@ -6,12 +6,16 @@ spec fn can_sail(day: Day, from: Site, leaves: Int, to: Site, arrives: Int) -> B
     and sailing.can_reach(day.boat.speed, arrives - leaves, from.position, to.position)
 }
 
+spec fn origin(day: Day) -> Site {
+  if day.so_far is some(so_far) { so_far.boat_at } else { day.harbour }
+}
+
 // The boat is quick enough for the leg to each stop, and the transfer waits for it and gets its
 // time.
 pub proof fn every_stop_can_be_made(timetable: Timetable, at: Size) {
   spec (day, plan) = (timetable.day, timetable.plan)
   spec stop = plan.stops[at]
-  spec from = if at == 0 { day.harbour } else { plan.stops[at - 1].turbine }
+  spec from = if at == 0 { origin(day) } else { plan.stops[at - 1].turbine }
   spec leaves = if at == 0 { plan.leaves } else { plan.stops[at - 1].ends }
 
   require at < plan.stops.size
@@ -26,25 +30,25 @@ pub proof fn every_stop_can_be_made(timetable: Timetable, at: Size) {
 pub proof fn the_boat_is_home_in_time(timetable: Timetable) {
   spec (day, plan) = (timetable.day, timetable.plan)
 
-  claim day.leave_after <= plan.leaves and plan.returns <= day.back_by
-  claim if plan.stops.last() is some(last) {
-    can_sail(day, last.turbine, last.ends, day.harbour, plan.returns)
+  spec from = if plan.stops.last() is some(last) { last.turbine } else { origin(day) }
+  spec leaves = if plan.stops.last() is some(last) { last.ends } else { plan.leaves }
+
+  claim if day.so_far is some(so_far) {
+    plan.leaves == so_far.now
+  } else {
+    day.leave_after <= plan.leaves
   }
 
-  if plan.stops.last() is some(last) {
-    sailing.enough_time(
-      day.boat.speed,
-      plan.returns - last.ends,
-      last.turbine.position,
-      day.harbour.position,
-    )
-  }
+  claim can_sail(day, from, leaves, day.harbour, plan.returns) and plan.returns <= day.back_by
+
+  prove Rule.sailing.holds(day, plan)
+  sailing.enough_time(day.boat.speed, plan.returns - leaves, from.position, day.harbour.position)
 }
 
-// No route gets to a stop sooner than sailing straight from the harbour would.
+// No route gets to a stop sooner than sailing straight from the start would.
 pub proof fn no_way_out_is_quicker(timetable: Timetable, at: Size) {
   spec (day, plan) = (timetable.day, timetable.plan)
-  spec (harbour, stop) = (day.harbour.position, plan.stops[at])
+  spec (start, stop) = (origin(day).position, plan.stops[at])
 
   require at < plan.stops.size
   decreases at
@@ -52,7 +56,7 @@ pub proof fn no_way_out_is_quicker(timetable: Timetable, at: Size) {
   claim sailing.can_reach_rounded(
     day.boat.speed,
     stop.arrives - plan.leaves,
-    harbour,
+    start,
     stop.turbine.position,
   )
 
@@ -63,7 +67,7 @@ pub proof fn no_way_out_is_quicker(timetable: Timetable, at: Size) {
     every_stop_can_be_made(timetable, at - 1)
     sailing.no_detour_is_quicker(
       day.boat.speed,
-      harbour,
+      start,
       last.arrives - plan.leaves,
       last.turbine.position,
       stop.arrives - last.ends,

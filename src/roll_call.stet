@@ -32,6 +32,18 @@ pub proof fn everyone_is_seated(timetable: Timetable) {
   claim every stop in timetable.plan.stops { stop.head_count <= timetable.day.boat.seats }
 }
 
+// At sea, the passengers are just those who are aboard or out.
+pub proof fn nobody_joins_at_sea(timetable: Timetable, person: Size) {
+  spec day = timetable.day
+
+  claim if day.so_far is some(so_far) {
+    timetable.plan.passengers.has(person) == (so_far.aboard.has(person) or began_out(day, person))
+  }
+
+  prove Rule.pickups.holds(day, timetable.plan)
+  prove Rule.head_count.holds(day, timetable.plan)
+}
+
 pub proof fn every_team_fits_the_boat(timetable: Timetable, at: Size) {
   spec plan = timetable.plan
 
@@ -49,7 +61,7 @@ pub proof fn head_count_is_exact(timetable: Timetable, at: Size) {
   spec plan = timetable.plan
   spec stop = plan.stops[at]
   spec at_first = if timetable.day.so_far is some(so_far) {
-    plan.passengers.count(person => so_far.aboard.has(person))
+    so_far.aboard.size
   } else {
     plan.passengers.size
   }
@@ -100,6 +112,15 @@ pub proof fn head_count_is_exact(timetable: Timetable, at: Size) {
 
   everyone_is_seated(timetable)
   members_are_counted_once(plan.passengers, team)
+  if timetable.day.so_far is some(so_far) {
+    members_are_counted_once(plan.passengers, so_far.aboard)
+    count_same(
+      plan.passengers,
+      person => so_far.aboard.has(person),
+      person => is_aboard(timetable.day, person, plan.stops[..0]),
+    )
+  }
+
   prove before == plan.passengers.count(person => is_aboard(timetable.day, person, earlier))
   spec (fuller, emptier) = if stop.action is :drop_off {
     (earlier, through)

@@ -71,7 +71,8 @@ fn everyone_has_a_seat(day: Day, plan: Plan) -> Bool {
 // Those who are out are in a stop's team, so they're known to be passengers.
 fn passengers_are_those_at_sea(day: Day, plan: Plan) -> Bool {
   so_far = day.so_far else return true
-  so_far.aboard.all(person => plan.passengers.has(person))
+  has_no_repeats(so_far.aboard)
+    and so_far.aboard.all(person => plan.passengers.has(person))
     and plan.passengers.all(person => so_far.aboard.has(person) != day.starts_out(person))
 }
 
@@ -96,6 +97,16 @@ fn nobody_is_in_two_places(stops: [Stop]) -> Bool {
 }
 
 fn nobody_moves_until_fetched(day: Day, stops: [Stop]) -> Bool {
+  claim if result {
+    every on in 0..stops.size {
+      if is_fetch(day, stops[on]) {
+        every earlier in 0..on {
+          every person in stops[on].team { not stops[earlier].team.has(person) }
+        }
+      }
+    }
+  }
+
   every_fetch(day, stops, on => {
     every earlier in 0..on {
       not stops[on].team.any(person => stops[earlier].team.has(person))
@@ -139,6 +150,17 @@ fn boat_stays_near(day: Day, stops: [Stop]) -> Bool {
 }
 
 fn boat_is_near_until_fetched(day: Day, stops: [Stop]) -> Bool {
+  claim if result {
+    every on in 0..stops.size {
+      if is_fetch(day, stops[on]) {
+        day.is_within_return_time(day.start().0, stops[on].turbine.position)
+          and every at in 0..on + 1 {
+            day.is_within_return_time(stops[at].turbine.position, stops[on].turbine.position)
+          }
+      }
+    }
+  }
+
   every_fetch(day, stops, on => {
     occupied = stops[on].turbine.position
     day.is_within_return_time(day.start().0, occupied) and every at in 0..on + 1 {

@@ -15,7 +15,50 @@ data DoneEntry { job: Name, turbine: Name }
 // What `so_far` may name, each in the order of the file's own list.
 data Keys { people: List<Text>, jobs: List<(Text, Text)> }
 
+// No team is lost or added, and each has the file's own job, people and time.
+spec fn SoFarEntry.describes(self, so_far: SoFar, keys: Keys) -> Bool {
+  clock.parse(@now) == so_far.now
+    and are_people(so_far.aboard, @aboard, keys)
+    and so_far.out.size == @out.size
+    and so_far.done.size == @done.size
+    and (every given in @out { given.is_in(so_far.out, keys) })
+    and every at, given in @done { keys.job(given.job, given.turbine) == so_far.done[at] }
+}
+
+spec fn OutEntry.is_in(self, teams: Map<JobId, TeamOut>, keys: Keys) -> Bool {
+  keys.job(@job, @turbine) is some(job)
+    and teams.get(job) is some(out)
+    and are_people(out.team, @team, keys)
+    and clock.parse(@ready_at) == out.ready_at
+}
+
+spec fn are_people(people: [PersonId], names: [Text], keys: Keys) -> Bool {
+  people.size == names.size
+    and (every name in names { keys.person(name) is some(person) and people.has(person) })
+    and every person in people {
+      any name in names { keys.person(name) == person }
+    }
+}
+
+fn Keys.person(self, name: Str) -> PersonId? {
+  claim if result is some(person) { @people.get(person) == name_key(name) }
+
+  try @people.find(name_key(name))
+}
+
+fn Keys.job(self, name: Str, turbine: Str) -> JobId? {
+  claim if result is some(job) { @jobs.get(job) == (name_key(name), name_key(turbine)) }
+
+  try @jobs.find((name_key(name), name_key(turbine)))
+}
+
 fn DayEntry.keys(self) -> Keys {
+  claim result.people.size == @technicians.size and result.jobs.size == @jobs.size
+  claim every id, technician in @technicians { result.people[id] == name_key(technician.name) }
+  claim every id, job in @jobs {
+    result.jobs[id] == (name_key(job.name), name_key(job.turbine))
+  }
+
   Keys {
     people: @technicians.map(technician => name_key(technician.name)),
     jobs: @jobs.map(job => (name_key(job.name), name_key(job.turbine))),
@@ -23,6 +66,10 @@ fn DayEntry.keys(self) -> Keys {
 }
 
 fn parse_so_far(entry: SoFarEntry, keys: Keys, sites: Map<Text, Site>, seats: Count) -> SoFar {
+  claim if succeeds {
+    entry.describes(result, keys) and sites.get(name_key(entry.boat_at)) == result.boat_at
+  }
+
   now = parse_time("so_far.now", entry.now)
   boat_at = find_turbine("so_far.boat_at", entry.boat_at, sites)
   var passengers = Set<PersonId>(), named = Set<JobId>()
@@ -30,6 +77,9 @@ fn parse_so_far(entry: SoFarEntry, keys: Keys, sites: Map<Text, Site>, seats: Co
 
   var out = Map<JobId, TeamOut>()
   for index, given in entry.out {
+    invariant out.size == index and every job, _ in out { named.has(job) }
+    invariant every earlier in entry.out[..index] { earlier.is_in(out, keys) }
+
     field = "so_far.out[{index}]"
     job = find_job(field, given.job, given.turbine, keys, sites, edit named)
     team = find_people("{field}.team", given.team, keys, edit passengers)
@@ -55,9 +105,13 @@ fn parse_so_far(entry: SoFarEntry, keys: Keys, sites: Map<Text, Site>, seats: Co
 
 // Returns them in the order of the day's list. None may have been `named` before.
 fn find_people(field: Str, names: [Text], keys: Keys, edit named: Set<PersonId>) -> List<PersonId> {
+  claim if succeeds { are_people(result, names, keys) }
+
   var people = List<PersonId>()
   for index, name in names {
-    person = keys.people.find(name_key(name)) else fail Mistake {
+    invariant people.size == index and every at in 0..index { keys.person(names[at]) == people[at] }
+
+    person = keys.person(name) else fail Mistake {
       field: "{field}[{index}]",
       problem: "{json.quote(name)} isn't one of the technicians",
     }
@@ -78,9 +132,15 @@ fn find_job(
   sites: Map<Text, Site>,
   edit named: Set<JobId>,
 ) -> JobId {
+  claim if succeeds {
+    keys.job(name, turbine) == result and not (old named).has(result)
+  }
+
+  claim if succeeds { named.has(result) and named.has_all(old named) }
+
   _ = find_turbine("{field}.turbine", turbine, sites)
   title = json.quote(job_title(name, turbine))
-  job = keys.jobs.find((name_key(name), name_key(turbine)))
+  job = keys.job(name, turbine)
     else fail Mistake { field, problem: "{title} isn't one of the jobs" }
   if not named.add(job) { fail Mistake { field, problem: "{title} is listed twice" } }
   job

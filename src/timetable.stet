@@ -1,8 +1,8 @@
 // A plan that has passed every rule, and what that means for the people who sail.
-import ./day { Day, Site }
-import ./plan { Plan, Stop, is_aboard, is_stay }
+import ./day { Day, Site, SoFar }
+import ./plan { Plan, Stop, is_aboard, is_fetch, is_stay }
 import ./rules { Rule }
-import ./sailing
+import ./sailing { Position }
 
 part passage, roll_call, work_done
 
@@ -78,6 +78,74 @@ proof fn stays_are_safe(timetable: Timetable, off: Size, on: Size) {
   }
 }
 
+// From `now` to the end of this stop's transfer, every minute is calm, and the boat is within the
+// return time of its turbine all along each leg, beginning with the one from `boat_at`.
+spec fn wait_is_safe(day: Day, so_far: SoFar, stops: [Stop], on: Size) -> Bool {
+  require on < stops.size
+
+  day.sea.stays_calm(so_far.now, stops[on].ends)
+    and sailing.can_reach_throughout(
+      day.boat.speed,
+      day.return_minutes,
+      so_far.boat_at.position,
+      stops[0].turbine.position,
+      stops[on].turbine.position,
+    )
+    and every leg in 0..on { leg_is_near(day, stops[leg], stops[leg + 1], stops[on]) }
+}
+
+// A team that's out at `now` is picked up from its job's turbine, and is safe until then. None of
+// it takes part in an earlier transfer.
+pub proof fn everyone_out_is_fetched_safely(timetable: Timetable, so_far: SoFar, job: Size) {
+  spec (day, stops) = (timetable.day, timetable.plan.stops)
+
+  require day.so_far is some(given) and identical(given, so_far), so_far.out.has(job)
+
+  claim any on in 0..stops.size {
+    stops[on].action is :pick_up
+      and stops[on].job == job
+      and stops[on].team == so_far.out[job].team
+      and day.jobs.get(job)?.turbine == stops[on].turbine
+      and wait_is_safe(day, so_far, stops, on)
+      and every earlier in 0..on {
+        every person in stops[on].team { not stops[earlier].team.has(person) }
+      }
+  }
+
+  prove Rule.pickups.holds(day, timetable.plan)
+  prove Rule.head_count.holds(day, timetable.plan)
+  prove any on in 0..stops.size { stops[on].job == job and is_fetch(day, stops[on]) }
+  prove every on in 0..stops.size {
+    if is_fetch(day, stops[on]) { wait_is_safe(day, so_far, stops, on) }
+  } by {
+    waits_are_safe(timetable, so_far, on)
+  }
+}
+
+proof fn waits_are_safe(timetable: Timetable, so_far: SoFar, on: Size) {
+  spec (day, stops) = (timetable.day, timetable.plan.stops)
+
+  require day.so_far is some(given) and identical(given, so_far)
+  require on < stops.size, is_fetch(day, stops[on])
+
+  claim wait_is_safe(day, so_far, stops, on)
+
+  spec (speed, minutes, target) = (day.boat.speed, day.return_minutes, stops[on].turbine.position)
+  prove Rule.waves.holds(day, timetable.plan)
+  prove Rule.return_time.holds(day, timetable.plan)
+  sailing.ends_cover_the_leg(
+    speed,
+    minutes,
+    so_far.boat_at.position,
+    stops[0].turbine.position,
+    target,
+  )
+  prove every leg in 0..on { leg_is_near(day, stops[leg], stops[leg + 1], stops[on]) } by {
+    spec (a, b) = (stops[leg].turbine.position, stops[leg + 1].turbine.position)
+    sailing.ends_cover_the_leg(speed, minutes, a, b, target)
+  }
+}
+
 pub proof fn no_transfer_is_rough(timetable: Timetable, at: Size) {
   spec stops = timetable.plan.stops
 
@@ -85,9 +153,18 @@ pub proof fn no_transfer_is_rough(timetable: Timetable, at: Size) {
 
   claim timetable.day.sea.stays_calm(stops[at].starts, stops[at].ends)
 
-  // Every stop is one end of a stay, and times only go forward, so its transfer lies within that
-  // stay.
+  // Every stop is a fetch or one end of a stay, and times only go forward, so its transfer lies
+  // within that wait or stay.
   prove Rule.pickups.holds(timetable.day, timetable.plan)
+  prove if is_fetch(timetable.day, stops[at]) {
+    timetable.day.sea.stays_calm(stops[at].starts, stops[at].ends)
+  } by {
+    prove Rule.waves.holds(timetable.day, timetable.plan)
+    no_way_out_is_quicker(timetable, at)
+    every_stop_can_be_made(timetable, at)
+    the_boat_is_home_in_time(timetable)
+  }
+
   prove every off in 0..stops.size {
     every on in off + 1..stops.size {
       if is_stay(stops[off], stops[on]) and (at == off or at == on) {
@@ -122,9 +199,11 @@ pub proof fn nobody_crosses_from_elsewhere(timetable: Timetable, at: Size, perso
   claim is_aboard(timetable.day, person, stops[..at]) == (stops[at].action is :drop_off)
 
   prove Rule.pickups.holds(timetable.day, timetable.plan)
+  prove Rule.head_count.holds(timetable.day, timetable.plan)
+  prove if is_fetch(timetable.day, stops[at]) { timetable.day.starts_out(person) }
 }
 
-// The boat sails home with as many as it took out.
+// The boat sails home with all of its passengers.
 pub proof fn everyone_comes_home(timetable: Timetable) {
   spec plan = timetable.plan
   claim every person in plan.passengers { is_aboard(timetable.day, person, plan.stops) }
