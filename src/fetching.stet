@@ -19,6 +19,11 @@ Cost is Ordered
 // Returns the route that the search starts from, which has no new job, or fails with the cause if
 // there's no safe plan. None of this depends on `--rounds`.
 pub fn first_route(day: Day) -> Route {
+  // With few enough teams, it only fails with the cause that src/refusal.stet proves to be true.
+  claim if day.jobs_out().size <= refusal.most_teams_for_exact {
+    fails == (refusal.find(day) is not none)
+  }
+
   teams_out = day.jobs_out().size
   if teams_out > refusal.most_teams_for_exact {
     return guessed_route(day) else fail Cause.not_found

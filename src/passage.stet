@@ -108,3 +108,59 @@ pub proof fn no_way_home_is_quicker(timetable: Timetable, at: Size) {
     )
   }
 }
+
+// Nor from one stop to a later one.
+pub proof fn no_way_between_is_quicker(timetable: Timetable, from: Size, to: Size) {
+  spec (day, stops) = (timetable.day, timetable.plan.stops)
+  spec (start, leaves) = (stops[from].turbine.position, stops[from].ends)
+
+  require from < to < stops.size
+  decreases to
+
+  claim sailing.can_reach_rounded(
+    day.boat.speed,
+    stops[to].arrives - leaves,
+    start,
+    stops[to].turbine.position,
+  )
+
+  every_stop_can_be_made(timetable, to)
+  if from + 1 < to {
+    spec last = stops[to - 1]
+    no_way_between_is_quicker(timetable, from, to - 1)
+    every_stop_can_be_made(timetable, to - 1)
+    sailing.no_detour_is_quicker(
+      day.boat.speed,
+      start,
+      last.arrives - leaves,
+      last.turbine.position,
+      stops[to].arrives - last.ends,
+      stops[to].turbine.position,
+      stops[to].arrives - leaves,
+    )
+  }
+}
+
+// So there's time to sail straight from the start to the harbour.
+pub proof fn no_way_at_all_is_quicker(timetable: Timetable) {
+  spec (day, plan) = (timetable.day, timetable.plan)
+  spec (start, harbour) = (day.start().0, day.harbour.position)
+
+  claim day.start().1 + day.sailing_minutes(start, harbour) <= day.back_by
+
+  the_boat_is_home_in_time(timetable)
+  sailing.enough_time(day.boat.speed, plan.returns - plan.leaves, start, harbour)
+  if plan.stops.first() is some(stop) {
+    every_stop_can_be_made(timetable, 0)
+    no_way_home_is_quicker(timetable, 0)
+    sailing.no_detour_is_quicker(
+      day.boat.speed,
+      start,
+      stop.arrives - plan.leaves,
+      stop.turbine.position,
+      plan.returns - stop.ends,
+      harbour,
+      plan.returns - plan.leaves,
+    )
+  }
+}

@@ -5,6 +5,7 @@ import ./day { Day, JobId, PersonId }
 import ./fetching
 import ./insertion
 import ./obstacles
+import ./refusal { Cause }
 import ./route { Route }
 import ./timetable { Timetable }
 
@@ -21,6 +22,7 @@ const chance_of_worse = 0.05
 // plan broke.
 pub fn plan_day(day: Day, rounds: Size) -> Timetable {
   claim if succeeds { result.day == day }
+  claim if fails Cause and day.jobs_out().size <= 12 { refusal.find(day) is not none }
 
   timetable.approve(day, search(day, rounds).to_plan(day))
 }

@@ -1,6 +1,5 @@
 import ./day { Count }
 import ./plan
-import ./refusal { Cause }
 import ./route { Slot }
 import ./sailing { Position }
 import ./samples {

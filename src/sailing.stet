@@ -99,6 +99,10 @@ pub proof fn enough_time(speed: Knots, minutes: Int, from: Position, to: Positio
   }
 }
 
+pub proof fn either_way_is_as_far(speed: Knots, minutes: Int, a: Position, b: Position) {
+  claim can_reach_rounded(speed, minutes, a, b) == can_reach_rounded(speed, minutes, b, a)
+}
+
 // If the boat can go from `a` to `b` and on to `c` within `total`, it can go straight to `c` too.
 pub proof fn no_detour_is_quicker(
   speed: Knots,
