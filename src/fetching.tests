@@ -1,5 +1,6 @@
+import random
 import ./day { PersonId }
-import ./samples { calm_day, job, orders, random_day_at_sea, resumed, technician }
+import ./samples { calm_day, job, minutes_between, orders, random_day_at_sea, resumed, technician }
 import ./timetable
 
 // That the transfers are as early as they can be isn't promised, so these days are fixed.
@@ -36,6 +37,27 @@ test "with 12 teams out the verdict is exact, and with 13 it's only that none wa
   expect first_route(in_a_line(13, "09:38")).timing.returns == samples.at("12:01")
   expect first_route(in_a_line(13, "09:39")) fails Cause.not_found
   expect first_route(Day { ..in_a_line(13, "08:00"), return_minutes: 11 }) fails Cause.not_found
+}
+
+test "12 teams all finish if one order lets them, with no minute to spare" {
+  set_time_limit(120s)
+  seed = each(0..20)
+  var rng = random.new(seed), tight = Day { ..random_day_at_sea(seed, 12, 0), return_minutes: 100 }
+  var so_far = tight.so_far else panic("it's at sea")
+  var order = tight.jobs_out(), place = so_far.boat_at.position, time = 600
+  so_far.now = time
+  rng.shuffle(edit order)
+  for id in order {
+    time += minutes_between(tight, place, tight.jobs[id].turbine.position)
+    so_far.out[id].ready_at = time
+    time += tight.boat.transfer_minutes
+    place = tight.jobs[id].turbine.position
+  }
+
+  tight.so_far = so_far
+  tight.sea.forecast = [some(0); 24]
+  tight.back_by = time + minutes_between(tight, place, tight.harbour.position)
+  expect timetable.approve(tight, first_route(tight).to_plan(tight)).plan.jobs_left == []
 }
 
 // The guess doesn't promise this, so these days are fixed. Where some job has to be cut short, it

@@ -43,3 +43,35 @@ expect_equal "jobs left" "$(grep -c '^J[0-9]' plan)" "$((1000 - dropped))"
 # promise the best plan, and here it leaves the boat waiting for six of them.
 day 2000 200 200 1 3 0 | "$PROGRAM" - --rounds 10 > plan
 expect_equal "stops" "$(grep -c -e ' drop off ' -e ' pick up ' plan)" 1434
+
+# at_sea TEAMS
+# Takes up a day from standard input at midnight, with person N out on job N until minute N.
+at_sea() {
+  sed 's/}$//'
+  awk -v teams="$1" 'BEGIN {
+    printf ",\"so_far\":{\"now\":\"00:00\",\"boat_at\":\"T0\",\"aboard\":[],\"done\":[],\"out\":["
+    for (i = 0; i < teams; i++) {
+      printf "%s{\"job\":\"J%d\",\"turbine\":\"T%d\",", i ? "," : "", i, i * 37 % 300
+      printf "\"team\":[\"P%d\"],\"ready_at\":\"%02d:%02d\"}", i, i / 60, i % 60
+    }
+    print "]}}"
+  }'
+}
+
+# The most teams for which the answer is exact, with a backlog of new jobs.
+day 1000 100 24 10 400 500 | at_sea 12 | "$PROGRAM" - --rounds 100 > plan
+expect_equal "jobs cut short" "$(grep -c 'cut short' plan)" 0
+expect_equal "pickups" "$(grep -c ' pick up ' plan)" "$(($(grep -c ' drop off ' plan) + 12))"
+
+# The most teams that can be fetched in a day, and one more.
+day 1441 1441 1441 1 3 0 > crowded.json
+at_sea 1440 < crowded.json | "$PROGRAM" - --rounds 10 > plan
+expect_equal "pickups" "$(grep -c ' pick up ' plan)" 1440
+expect_equal "jobs cut short" "$(grep -c 'cut short' plan)" 0
+
+code=0
+at_sea 1441 < crowded.json | "$PROGRAM" - > plan 2> error || code=$?
+expect_equal "exit code" "$code" 1
+expect_equal "bytes printed" "$(($(wc -c < plan)))" 0
+expect_equal "verdicts" "$(grep -c 'no safe plan was found' error)" 1
+expect_equal "teams named" "$(grep -c ': on T' error)" 1441
