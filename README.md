@@ -27,10 +27,11 @@ the *Transfer* begins. *Aboard* counts the technicians on the boat after that li
 The file may be `-`, for standard input. `--rounds N` sets how long to search (3000 by default). The
 time depends most on how many jobs fit in the day: a few seconds if 20 of 60 do, and half a minute if
 50 do. A backlog of 1,000, of which 25 fit, also takes about half a minute. The exit code is 0 for a
-plan, even an empty one, 2 for a mistake in the input, and 3 if the plan couldn't be written.
+plan, even an empty one, 1 for no safe plan, 2 for a mistake in the input, and 3 if the plan couldn't
+be written.
 
 ## The day's file
-Start from [examples/day.json](examples/day.json). Every field but `priority` is required.
+Start from [examples/day.json](examples/day.json). Every field but `priority` and `so_far` is required.
 
 | Field | Meaning |
 |-|-|
@@ -46,33 +47,70 @@ Start from [examples/day.json](examples/day.json). Every field but `priority` is
 The search aims for the greatest total priority, so a job of priority 5 is worth five ordinary ones.
 It finds a good plan, though not always the best. [NOTES.md](NOTES.md) has the finer rules.
 
+## Replanning from sea
+To replan with teams already out, add `so_far`, as in [examples/replan.json](examples/replan.json).
+All of its fields are required.
+
+| Field | Meaning |
+|-|-|
+| `now`, `boat_at` | When the boat is free, and at which turbine. `leave_after` and earlier waves no longer matter |
+| `aboard` | The names of the technicians on the boat |
+| `out` | Each has a `job`, its `turbine`, the names of its `team`, and when it's finished, as `ready_at`, which may be past |
+| `done` | Each has a `job` and its `turbine`. The report leaves these out |
+
+The timetable then begins with `resume`. The passengers are those aboard or out, and nobody joins
+them. The other jobs are new, and are planned in full or not at all. A team that's out is fetched
+before `ready_at` only if they can't all finish safely. It then works as long as it can, and its job
+is left as `cut short with 70 min left`. Finishing the greatest priority of the jobs that are out
+comes before any new job.
+
+If the rules can't be kept, no plan is printed. The error says `no safe plan`, names each team that's
+out and its turbine, and gives the first of these causes that applies:
+
+1. `return time`: an occupied turbine is too far from the boat, or from another occupied one.
+2. `too rough`: not everyone can be fetched before the first rough minute from `now`. It gives the
+   earliest time at which everyone could be aboard if the sea allowed.
+3. `back_by`: the boat can't be home in time.
+
+**The limit is 12 teams.** With up to 12 out, that verdict, that time and whether all can finish are
+exact, at any `--rounds`. With more, it still plans, but it may miss a safe plan, or cut a job short
+needlessly. If it finds none, it says only that none was found.
+
 ## How far to trust it
-**Checked on every run.** The search isn't proved. Its plan is checked against the seven rules of
+**Checked on every run.** The search isn't proved. Its plan is checked against rules 1 to 7 of
 NOTES.md (src/rules.stet), and if it broke one, the program would stop and print no plan. It's proved
 that the report is only printed for a plan that has passed, for the day that was read.
 
 **Proved** of any plan that passes that check (src/timetable.stet and its parts), rule by rule:
-1. Everyone dropped off is later picked up from the same turbine, and the boat sails home with as many
-   as it took out.
+1. Everyone dropped off is later picked up from the same turbine, and everyone out at `now` from their
+   job's. The boat sails home with all of its passengers.
 2. At every stop, the head count is the number of passengers who aren't on a turbine, and it changes
    by just the size of the team. Only someone aboard steps off, and only someone who's out steps on.
-   The passengers are all different technicians, and are no more than the seats.
+   The passengers are all different technicians, and are no more than the seats. With `so_far`, they're
+   just those who are aboard or out.
 3. Every minute of every transfer, and of every stay on a turbine, has a forecast within the limit.
-4. From a drop-off to its pickup, the boat is within the return time of that turbine at every point of
-   every straight leg, and not just at the stops. That's sailing time, with no transfer counted.
+   For a team that's already out, the stay counts from `now`.
+4. From a drop-off, or from `now`, to the pickup, the boat is within the return time of that turbine at
+   every point of every straight leg, and not just at the stops. That's sailing time, with no transfer
+   counted.
 5. Every leg can be sailed at the boat's speed. Each transfer begins once the boat is there, and gets
-   its time. The boat leaves and returns within the hours given.
-6. Each team goes to its job's turbine, has as many different people as the job needs, and has each
-   of its skills. None of them is fetched before the job has had all its minutes.
-7. Each job has one drop-off and one pickup, or has no stop and is listed once for another day.
+   its time. The boat leaves within the hours given, or from `boat_at` at `now`, and is back in time.
+6. Each team that's dropped off goes to its job's turbine, has as many different people as the job
+   needs, and has each of its skills. None of them is fetched before the job has had all its minutes.
+7. Each new job has one drop-off and one pickup, or has no stop and is listed once for another day.
+   One that's out has just a pickup, and is listed just if that starts before `ready_at`. One that's
+   done has no stop and isn't listed.
 
 **Also proved:**
 - The day that's planned has the file's own wave limit, forecast, return time, hours, boat, places,
-  technicians and jobs (src/day_file.stet). Decoding the JSON, reading a time such as 07:30, which
-  names count as the same, and which files are accepted are only tested.
+  technicians, jobs and `so_far` (src/day_file.stet). Decoding the JSON, reading a time such as 07:30,
+  which names count as the same, and which files are accepted are only tested.
+- With up to 12 teams out, the planner only answers "no safe plan" if no plan at all could pass the
+  check (src/refusal_is_true.stet). Which cause it gives, and the time, are only tested.
 - If a job is left for want of a skill, technicians, seats, time or a calm spell, that reason is true,
   and no plan that passes the check could have done the job (src/obstacles.stet). "No team of 2 has
-  all of its skills" is only tested, and "no room was found" doesn't say that there's none.
+  all of its skills" and "it needs someone who is ashore" are only tested, and "no room was found"
+  doesn't say that there's none.
 - The search for a calm spell finds the first that there is. A turbine only counts as beyond the
   return time if it is, once the distance is rounded up to a whole metre.
 
@@ -80,6 +118,9 @@ that the report is only printed for a plan that has passed, for the day that was
 - The printed text, including who is where. A test writes random days as files, and follows their
   printed plans minute by minute.
 - That the search's plan passes the check, and that the check refuses no good plan.
-- How good the plans are. One test compares their total priority with an exhaustive search's on days
-  of four jobs. Others cover finding a team on a long roster, finding seats for specialists, and each
-  step of the order in NOTES.md for plans of equal priority.
+- That no job is cut short if all that are out could finish, that the greatest priority of them is
+  finished, and that a team that's cut short works as long as it can. Tests try every order of up to six
+  teams, and days on which 12 can only just finish.
+- How good the plans are. Tests compare their total priority with an exhaustive search's on days of
+  four jobs, and on small days at sea. Others cover finding a team on a long roster, finding seats for
+  specialists, and each step of the order in NOTES.md for plans of equal priority.

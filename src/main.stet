@@ -1,6 +1,6 @@
 // crewboat FILE [--rounds N]
 //
-// Reads a day's jobs and forecast, and prints the crew boat's plan.
+// Reads a day's jobs and forecast, and prints the crew boat's plan, or why there's no safe one.
 import cli
 import io
 import system

@@ -1,4 +1,4 @@
-// The rules that a plan has to keep, one for each in NOTES.md. They judge a finished plan, and
+// The rules that a plan has to keep, which are 1 to 7 in NOTES.md. They judge a finished plan, and
 // share nothing with the search for one but the sailing times and the forecast.
 import ./day { Day, Job }
 import ./plan { Plan, Stop, is_aboard, is_fetch, is_stay }
