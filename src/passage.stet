@@ -41,7 +41,6 @@ pub proof fn the_boat_is_home_in_time(timetable: Timetable) {
 
   claim can_sail(day, from, leaves, day.harbour, plan.returns) and plan.returns <= day.back_by
 
-  prove Rule.sailing.holds(day, plan)
   sailing.enough_time(day.boat.speed, plan.returns - leaves, from.position, day.harbour.position)
 }
 

@@ -74,6 +74,7 @@ fn soonest_ends(day: Day, turbines: [Position]) -> List<List<Size>> {
 
   var soonest = List<List<Size>>()
   for set in 0..1 << turbines.size {
+    // A set's row rests only on smaller sets, whose rows are already there.
     invariant soonest.size == set and is_never_late(day, turbines, soonest)
 
     var row = List<Size>()

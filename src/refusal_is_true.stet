@@ -121,7 +121,6 @@ proof fn no_team_is_fetched_twice(possible: Timetable, first: Size, second: Size
     stops[first].job != stops[second].job
   }
 
-  prove Rule.head_count.holds(day, possible.plan)
   if is_fetch(day, stops[second]) { prove stops[second].team.has(stops[second].team[0]) }
 }
 
@@ -186,7 +185,6 @@ proof fn no_plan_beats_the_table(
       turbines[previous],
       turbines[team],
     )
-    prove is_member(before, previous)
   } else {
     timetable.no_way_out_is_quicker(possible, at)
     timetable.the_boat_is_home_in_time(possible)
@@ -208,7 +206,6 @@ proof fn every_team_has_its_stop(possible: Timetable, turbines: [Position]) {
     if team_of(day, stops[at]) is some(team) { turbines.get(team) == stops[at].turbine.position }
   }
 
-  prove Rule.pickups.holds(day, possible.plan)
   prove every team, job in day.jobs_out() { day.jobs_out().find(job) == team }
   prove every job in day.jobs_out() {
     any stop in stops { stop.job == job and is_fetch(day, stop) }
@@ -254,12 +251,9 @@ proof fn some_order_is_in_time(possible: Timetable, turbines: [Position], soones
   every_team_has_its_stop(possible, turbines)
   fetched_has_just_those(possible, stops.size)
   only_one_set_has_all(fetched(day, stops, stops.size), turbines.size)
-  prove last_fetch(day, stops, stops.size) is not none
   if last_fetch(day, stops, stops.size) is some(at) and team_of(day, stops[at]) is some(last) {
     no_plan_beats_the_table(possible, turbines, soonest, at, last)
-    prove Rule.waves.holds(day, possible.plan)
     prove day.sea.stays_calm(day.start().1, stops[at].ends)
-    prove stops[at].ends <= day.sea.first_rough_minute(day.start().1)
     timetable.no_way_home_is_quicker(possible, at)
     timetable.the_boat_is_home_in_time(possible)
     sailing.enough_time(
@@ -268,7 +262,6 @@ proof fn some_order_is_in_time(possible: Timetable, turbines: [Position], soones
       turbines[last],
       day.harbour.position,
     )
-    prove ends[last] + day.sailing_minutes(turbines[last], day.harbour.position) <= day.back_by
   }
 }
 

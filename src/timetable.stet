@@ -49,7 +49,6 @@ pub proof fn everyone_is_fetched_safely(timetable: Timetable, off: Size, person:
       and stay_is_safe(timetable.day, stops, off, on)
   }
 
-  prove Rule.pickups.holds(timetable.day, timetable.plan)
   prove every on in off + 1..stops.size {
     if is_stay(stops[off], stops[on]) { stay_is_safe(timetable.day, stops, off, on) }
   } by {
@@ -112,9 +111,6 @@ pub proof fn everyone_out_is_fetched_safely(timetable: Timetable, so_far: SoFar,
       }
   }
 
-  prove Rule.pickups.holds(day, timetable.plan)
-  prove Rule.head_count.holds(day, timetable.plan)
-  prove any on in 0..stops.size { stops[on].job == job and is_fetch(day, stops[on]) }
   prove every on in 0..stops.size {
     if is_fetch(day, stops[on]) { wait_is_safe(day, so_far, stops, on) }
   } by {
@@ -131,8 +127,9 @@ proof fn waits_are_safe(timetable: Timetable, so_far: SoFar, on: Size) {
   claim wait_is_safe(day, so_far, stops, on)
 
   spec (speed, minutes, target) = (day.boat.speed, day.return_minutes, stops[on].turbine.position)
-  prove Rule.waves.holds(day, timetable.plan)
   prove Rule.return_time.holds(day, timetable.plan)
+
+  // The rule covers both ends of each leg, and the first begins at `boat_at`.
   sailing.ends_cover_the_leg(
     speed,
     minutes,
