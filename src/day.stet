@@ -28,13 +28,18 @@ pub data Boat {
   transfer_minutes: Count,  // for one team, in either direction
 }
 
+pub type StayMinutes = Int where it >= 1
+
+// A buoy where the boat can wait with its engines off.
+pub data Mooring { site: Site, min_stay_minutes: StayMinutes }
+
 // A team that's on its job's turbine. It needn't have the size or the skills that the job asks for.
 pub data TeamOut { team: List<PersonId>, ready_at: Minute } where not team.is_empty()
 
 // Where things stand, if the day is replanned from sea.
 pub data SoFar {
   now: Minute,
-  boat_at: Site,
+  boat_at: Site,  // a turbine or the mooring
   aboard: List<PersonId>,
   out: Map<JobId, TeamOut>,
   done: List<JobId>,
@@ -68,6 +73,7 @@ pub data Day {
   sea: Sea,
   technicians: List<Technician>,
   jobs: List<Job>,
+  mooring: Mooring? = none,
   so_far: SoFar? = none,
 }
   where leave_after < back_by,

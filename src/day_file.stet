@@ -2,7 +2,9 @@
 import json { Json }
 import unicode
 import ./clock { Minute }
-import ./day { Boat, Count, Day, Job, JobId, PersonId, Site, SoFar, TeamOut, Technician }
+import ./day {
+  Boat, Count, Day, Job, JobId, Mooring, PersonId, Site, SoFar, StayMinutes, TeamOut, Technician,
+}
 import ./sailing { Coordinate, Knots, Position }
 import ./waves { Height, Sea }
 
@@ -40,10 +42,19 @@ data DayEntry is Json {
   turbines: List<SiteEntry>,
   technicians: List<TechnicianEntry>,
   jobs: List<JobEntry>,
+  mooring: MooringEntry? = none,
   so_far: SoFarEntry? = none,
 }
 
 data SiteEntry { name: Name, east_m: Coordinate, north_m: Coordinate }
+
+data MooringEntry {
+  name: Name,
+  east_m: Coordinate,
+  north_m: Coordinate,
+  min_stay_minutes: StayMinutes,
+}
+
 data BoatEntry { speed_knots: Knots, seats: Count, transfer_minutes: Count }
 data TechnicianEntry { name: Name, skills: List<Name> }
 
@@ -69,10 +80,15 @@ spec fn DayEntry.describes(self, day: Day) -> Bool {
     and @harbour.describes(day.harbour)
     and day.technicians.size == @technicians.size
     and day.jobs.size == @jobs.size
+    and match @mooring {
+      some(given) => day.mooring is some(mooring) and given.describes(mooring)
+      none => day.mooring is none
+    }
     and match @so_far {
       some(given) => day.so_far is some(so_far)
         and given.describes(so_far, @keys())
-        and is_listed(@turbines, name_key(given.boat_at), so_far.boat_at)
+        and (is_listed(@turbines, name_key(given.boat_at), so_far.boat_at)
+          or mooring_named(given.boat_at, day.mooring) == so_far.boat_at)
       none => day.so_far is none
     }
     and (every id, technician in @technicians { technician.describes(day.technicians[id]) })
@@ -96,6 +112,13 @@ spec fn is_forecast(heights: Map<Text, Height>, sea: Sea) -> Bool {
 
 spec fn SiteEntry.describes(self, site: Site) -> Bool {
   site.name == @name and site.position.east == @east_m and site.position.north == @north_m
+}
+
+spec fn MooringEntry.describes(self, mooring: Mooring) -> Bool {
+  mooring.site.name == @name
+    and mooring.site.position.east == @east_m
+    and mooring.site.position.north == @north_m
+    and mooring.min_stay_minutes == @min_stay_minutes
 }
 
 spec fn are_keys(keys: [Text], names: [Text]) -> Bool {
@@ -140,6 +163,11 @@ pub fn parse(source: [u8]) -> Day {
   sea = parse_sea(entry.waves_m, entry.wave_limit_m)
   technicians = parse_technicians(entry.technicians)
   sites = parse_turbines(entry.turbines)
+  mooring: Mooring? = match entry.mooring {
+    some(given) => parse_mooring(given, sites, entry.jobs)
+    none => none
+  }
+
   jobs = parse_jobs(entry.jobs, sites)
   Day {
     harbour: entry.harbour.site(),
@@ -154,8 +182,9 @@ pub fn parse(source: [u8]) -> Day {
     sea,
     technicians,
     jobs,
+    mooring,
     so_far: match entry.so_far {
-      some(given) => parse_so_far(given, entry.keys(), sites, entry.boat.seats)
+      some(given) => parse_so_far(given, entry.keys(), sites, mooring, entry.boat.seats)
       none => none
     },
   }
@@ -251,6 +280,25 @@ fn parse_turbines(turbines: [SiteEntry]) -> Map<Text, Site> {
 fn find_turbine(field: Str, name: Str, sites: Map<Text, Site>) -> Site {
   sites.get(name_key(name))
     else fail Mistake { field, problem: "{json.quote(name)} isn't one of the turbines" }
+}
+
+fn parse_mooring(entry: MooringEntry, sites: Map<Text, Site>, jobs: [JobEntry]) -> Mooring {
+  claim if succeeds {
+    entry.describes(result) and not sites.has(name_key(entry.name))
+  }
+
+  key = name_key(entry.name)
+  if sites.has(key) {
+    fail Mistake { field: "mooring.name", problem: "{json.quote(entry.name)} is a turbine's name" }
+  }
+
+  if jobs.find_where(job => name_key(job.turbine) == key) is some(index) {
+    problem = "{json.quote(jobs[index].turbine)} is the mooring, where no job can be"
+    fail Mistake { field: "jobs[{index}].turbine", problem }
+  }
+
+  position = Position { east: entry.east_m, north: entry.north_m }
+  Mooring { site: Site { name: entry.name, position }, min_stay_minutes: entry.min_stay_minutes }
 }
 
 fn parse_jobs(entries: [JobEntry], sites: Map<Text, Site>) -> List<Job> {

@@ -1,4 +1,4 @@
-import ./samples { calm_day, file_for, random_day, random_day_at_sea }
+import ./samples { calm_day, file_for, random_day, random_day_at_sea, with_random_mooring }
 
 const example: Str = embed "../examples/day.json"
 
@@ -28,6 +28,7 @@ test "so is a day with any numbers at all" (numbers: Day) {
   // Generated names are seldom valid or distinct, so these take their place.
   var written = copy numbers
   written.harbour.name = "Harbour"
+  if edit written.mooring is some(mooring) { mooring.site.name = "Buoy" }
   for id, edit technician in written.technicians {
     technician = Technician { name: "P{id}", skills: ["s{id}", "first aid"] }
   }
@@ -252,4 +253,51 @@ test "its fields are all required, and its times are HH:MM" {
   expect complaint_at_sea("10:30", "10.30") == `so_far.now: "10.30" isn't a time such as 07:30`
   expect complaint_at_sea("14:00", "2pm")
     == `so_far.out[1].ready_at: "2pm" isn't a time such as 07:30`
+}
+
+test "a day with a mooring is read just as it was written" (seed: u32) {
+  written = with_random_mooring(random_day_at_sea(seed, seed % 5, 3), seed)
+  expect parse(file_for(written)) == written
+}
+
+const buoy = `{"name": "Buoy", "east_m": 25000, "north_m": 7000, "min_stay_minutes": 30}`
+
+fn moored_replan() -> Text {
+  replan.replace(`"so_far"`, "\"mooring\": {buoy}, \"so_far\"")
+}
+
+// Returns what's wrong with the example of a replan, once it has a mooring and `from` is replaced
+// by `to`.
+fn complaint_with_mooring(from: Str, to: Str) -> Text {
+  _ = parse(moored_replan().replace(from, to)) catch e { return "{e}" }
+  "nothing"
+}
+
+test "boat_at may name the mooring, if there is one" {
+  read = parse(moored_replan().replace(`at": "B3"`, `at": " buoy"`))
+  site = Site { name: "Buoy", position: Position { east: 25_000, north: 7000 } }
+  expect read.mooring == Mooring { site, min_stay_minutes: 30 } and read.so_far?.boat_at == site
+  expect complaint_at_sea(`at": "B3"`, `at": "Buoy"`)
+    == `so_far.boat_at: "Buoy" isn't one of the turbines`
+}
+
+test "the mooring isn't a turbine" {
+  expect complaint_with_mooring("Buoy", "b1 ") == `mooring.name: "b1 " is a turbine's name`
+  expect complaint_with_mooring("Buoy", "Harbour") == "nothing"
+  expect complaint_with_mooring(`"turbine": "F9"`, `"turbine": "BUOY"`)
+    == `jobs[4].turbine: "BUOY" is the mooring, where no job can be`
+  expect complaint_with_mooring(`"A2", "team"`, `"Buoy", "team"`)
+    == `so_far.out[1].turbine: "Buoy" isn't one of the turbines`
+}
+
+test "the least stay is a whole number of at least 1" {
+  expect complaint_with_mooring(": 30}", ": {each("0", "-1", "1.5", `"30"`, "null")}}")
+    .starts_with("mooring.min_stay_minutes: ")
+  expect complaint_with_mooring(": 30}", ": {each(1, 1441, Int.max_value())}}") == "nothing"
+}
+
+test "the mooring's fields are all required" {
+  field =
+    each(`"name": "Buoy",`, `"east_m": 25000,`, `"north_m": 7000,`, `, "min_stay_minutes": 30`)
+  expect complaint_with_mooring(field, "").ends_with(": is needed")
 }

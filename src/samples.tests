@@ -1,7 +1,9 @@
 // Small days that tests change to suit them.
 import random { Rng }
 import ./clock { Minute }
-import ./day { Boat, Count, Day, Job, JobId, PersonId, Site, SoFar, TeamOut, Technician }
+import ./day {
+  Boat, Count, Day, Job, JobId, Mooring, PersonId, Site, SoFar, StayMinutes, TeamOut, Technician,
+}
 import ./sailing { Position, Tenths }
 import ./waves { Metres, Sea }
 
@@ -51,6 +53,24 @@ pub fn resumed(
 ) -> Day {
   teams = Map.of(out, ((id, team, ready)) => (id, TeamOut { team, ready_at: at(ready) }))
   day.so_far = SoFar { now: at(now), boat_at: site(miles), aboard, out: teams, done }
+  day
+}
+
+pub fn with_mooring(take day: Day, miles: Int, min_stay_minutes: StayMinutes = 30) -> Day {
+  day.mooring = Mooring { site: Site { ..site(miles), name: "Buoy" }, min_stay_minutes }
+  day
+}
+
+// The mooring is in or near a random day's farm, and a boat at sea may be there already.
+pub fn with_random_mooring(take day: Day, seed: Int) -> Day {
+  var rng = random.new(seed + 2)
+  position = Position { east: rng.between(4000, 20_000), north: rng.between(-6000, 6000) }
+  buoy = Site { name: "Buoy", position }
+  day.mooring = Mooring { site: buoy, min_stay_minutes: rng.between(1, 60) }
+  if day.so_far is some(so_far) and rng.chance(0.4) {
+    day.so_far = SoFar { ..so_far, boat_at: buoy }
+  }
+
   day
 }
 
@@ -173,8 +193,13 @@ pub fn file_for(day: Day) -> Text {
 
   var sites = day.jobs.map(work => work.turbine), rest = ""
   if day.so_far is some(so_far) {
-    sites.push(so_far.boat_at)
+    if day.mooring?.site != so_far.boat_at { sites.push(so_far.boat_at) }
     rest = ", \"so_far\": {so_far_json(day, so_far)}"
+  }
+
+  if day.mooring is some(mooring) {
+    stay = "\"min_stay_minutes\": {mooring.min_stay_minutes}"
+    rest += ", \"mooring\": \{{site_fields(mooring.site)}, {stay}}"
   }
 
   turbines = Set.of(sites.map(site_json)).keys()
@@ -226,9 +251,11 @@ fn people_json(day: Day, people: [PersonId]) -> Text {
   texts_json(people.reversed().map(person => day.technicians[person].name))
 }
 
-fn site_json(place: Site) -> Text {
+fn site_json(place: Site) -> Text { "\{{site_fields(place)}}" }
+
+fn site_fields(place: Site) -> Text {
   Position { east, north } = place.position
-  "\{\"name\": \"{place.name}\", \"east_m\": {east}, \"north_m\": {north}}"
+  "\"name\": \"{place.name}\", \"east_m\": {east}, \"north_m\": {north}"
 }
 
 fn job_json(work: Job) -> Text {

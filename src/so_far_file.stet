@@ -65,13 +65,27 @@ fn DayEntry.keys(self) -> Keys {
   }
 }
 
-fn parse_so_far(entry: SoFarEntry, keys: Keys, sites: Map<Text, Site>, seats: Count) -> SoFar {
+fn mooring_named(name: Str, mooring: Mooring?) -> Site? {
+  site = (try mooring).site
+  if name_key(site.name) == name_key(name) { site } else { none }
+}
+
+fn parse_so_far(
+  entry: SoFarEntry,
+  keys: Keys,
+  sites: Map<Text, Site>,
+  mooring: Mooring?,
+  seats: Count,
+) -> SoFar {
   claim if succeeds {
-    entry.describes(result, keys) and sites.get(name_key(entry.boat_at)) == result.boat_at
+    entry.describes(result, keys)
+      and (sites.get(name_key(entry.boat_at)) == result.boat_at
+        or mooring_named(entry.boat_at, mooring) == result.boat_at)
   }
 
   now = parse_time("so_far.now", entry.now)
-  boat_at = find_turbine("so_far.boat_at", entry.boat_at, sites)
+  boat_at =
+    mooring_named(entry.boat_at, mooring) else find_turbine("so_far.boat_at", entry.boat_at, sites)
   var passengers = Set<PersonId>(), named = Set<JobId>()
   aboard = find_people("so_far.aboard", entry.aboard, keys, edit passengers)
 
