@@ -5,13 +5,17 @@ import ./sailing { Position }
 
 pub type Action = drop_off | pick_up
 
-// One team's transfer. The boat waits at the turbine from `arrives` to `starts`, and sails straight
-// to the next stop at `ends`.
+// A stay at the day's mooring.
+pub data Layover { arrives: Minute, leaves: Minute }
+
+// One team's transfer. The boat sails straight here, or by way of the mooring if there's a layover.
+// It waits at the turbine from `arrives` to `starts`, and sails on at `ends`.
 pub data Stop {
   action: Action,
   job: JobId,
   turbine: Site,
   team: List<PersonId>,
+  layover: Layover? = none,
   arrives: Minute,
   starts: Minute,
   ends: Minute,

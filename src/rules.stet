@@ -22,8 +22,10 @@ pub fn Rule.holds(self, day: Day, plan: Plan) -> Bool {
       and nobody_moves_until_fetched(day, plan.stops)
       and head_counts_match(day, plan)
     :waves => stays_are_calm(day, plan.stops) and is_calm_until_fetched(day, plan.stops)
-    :return_time => boat_stays_near(day, plan.stops) and boat_is_near_until_fetched(day, plan.stops)
-    :sailing => legs_can_be_sailed(day, plan)
+    :return_time => boat_stays_near(day, plan.stops)
+      and boat_is_near_until_fetched(day, plan.stops)
+      and layovers_are_near(day, plan.stops)
+    :sailing => legs_can_be_sailed(day, plan) and layovers_can_be_sailed(day, plan)
     :teams => jobs_are_staffed(day, plan.stops) and jobs_get_their_time(day, plan.stops)
     :jobs => jobs_are_accounted_for(day, plan)
   }
@@ -169,6 +171,20 @@ fn boat_is_near_until_fetched(day: Day, stops: [Stop]) -> Bool {
   })
 }
 
+// A stop's layover comes before its transfer, so a team is out during its pickup's, and not during
+// its drop-off's.
+fn layovers_are_near(day: Day, stops: [Stop]) -> Bool {
+  mooring = day.mooring else return true
+  every_stay(stops, (off, on) => {
+    day.is_within_return_time(mooring.site.position, stops[off].turbine.position)
+      or every at in off + 1..on + 1 { stops[at].layover is none }
+  })
+    and every_fetch(day, stops, on => {
+      day.is_within_return_time(mooring.site.position, stops[on].turbine.position)
+        or every at in 0..on + 1 { stops[at].layover is none }
+    })
+}
+
 fn legs_can_be_sailed(day: Day, plan: Plan) -> Bool {
   (last_place, last_time) = plan.start_of_leg(day, plan.stops.size)
   leaves_in_time = match day.so_far {
@@ -184,6 +200,16 @@ fn legs_can_be_sailed(day: Day, plan: Plan) -> Bool {
       time + day.sailing_minutes(place, stop.turbine.position) <= stop.arrives <= stop.starts
         and stop.ends == stop.starts + day.boat.transfer_minutes
     }
+}
+
+fn layovers_can_be_sailed(day: Day, plan: Plan) -> Bool {
+  every at, stop in plan.stops {
+    (place, time) = plan.start_of_leg(day, at)
+    stop.layover is not some(layover)
+      or (day.mooring?.site.position is some(buoy)
+        and time + day.sailing_minutes(place, buoy) <= layover.arrives < layover.leaves
+        and layover.leaves + day.sailing_minutes(buoy, stop.turbine.position) <= stop.arrives)
+  }
 }
 
 fn jobs_are_staffed(day: Day, stops: [Stop]) -> Bool {

@@ -1,6 +1,6 @@
 // Each test spoils a good plan in one way, and expects just the rules about that to notice.
-import ./plan { Action }
-import ./samples { at, calm_day, job, resumed, site, technician }
+import ./plan { Action, Layover }
+import ./samples { at, calm_day, job, resumed, site, technician, with_mooring }
 import ./timetable
 
 fn sample_day() -> Day {
@@ -245,4 +245,60 @@ test "a job that's out is left just if it's cut short, and one that's done isn't
   expect broken_at_sea_by((d, _) => {
     d = resumed(sample_day(), "09:00", 32, [1], [(0, [0], "09:30")], done: [1, 2])
   }) == [:jobs]
+}
+
+fn layover(arrives: Str, leaves: Str) -> Layover {
+  Layover { arrives: at(arrives), leaves: at(leaves) }
+}
+
+// Between the stops at T45, from 08:05 to 08:35, the boat lies at a mooring this many miles out.
+fn broken_by_layover(miles: Int, arrives: Str, leaves: Str) -> List<Rule> {
+  broken_by((d, p) => {
+    d = with_mooring(d, miles)
+    p.stops[2].layover = layover(arrives, leaves)
+  })
+}
+
+test "a layover needs a mooring, and the time to sail there and on again" {
+  expect broken_by_layover(40, "08:10", "08:30") == []
+  expect broken_by_layover(40, "08:09", "08:30") == [:sailing]
+  expect broken_by_layover(40, "08:10", "08:31") == [:sailing]
+  expect broken_by_layover(40, "08:20", each("08:19", "08:20")) == [:sailing]
+  expect broken_by((_, p) => p.stops[2].layover = layover("08:10", "08:30")) == [:sailing]
+}
+
+test "a layover that's too far from a team, even one that neither stop is for" {
+  expect broken_by_layover(45, "08:10", "08:30") == []
+  expect broken_by_layover(46, "08:10", "08:30") == [:return_time]
+}
+
+// Bo is out at T45 from the first of these stops to the second, and then Ann at T30.
+test "a layover only has to be near the teams that are out during it" {
+  (before, miles, arrives, leaves, broken) = each(
+    (1, 29, "08:20", "08:30", true),
+    (2, 29, "09:40", "09:50", false),
+    (2, 46, "09:40", "09:50", false),
+    (3, 46, "11:00", "11:10", true),
+  )
+  expect broken_by((d, p) => {
+    d = with_mooring(d, miles)
+    p.stops = [
+      stop(:drop_off, 1, [1], "07:50", 2),
+      stop(:pick_up, 1, [1], "09:00", 3),
+      stop(:drop_off, 0, [0, 2], "10:20", 1),
+      stop(:pick_up, 0, [0, 2], "11:30", 3),
+    ]
+    p.stops[before].layover = layover(arrives, leaves)
+    p.returns = at("12:10")
+  }) == if broken { [Rule.return_time] } else { [] }
+}
+
+test "a layover that's too far from a team that's already out" {
+  miles = each(45, 46)
+  expect broken_at_sea_by((d, p) => {
+    d = with_mooring(d, miles)
+    p.stops = [stop(:pick_up, 0, [0], "10:00", 2)]
+    p.stops[0].layover = layover("09:20", "09:40")
+    p.jobs_left = [1]
+  }) == if miles == 46 { [Rule.return_time] } else { [] }
 }
