@@ -4,6 +4,7 @@ import random { Rng }
 import ./day { Day, JobId, PersonId }
 import ./fetching
 import ./insertion
+import ./layovers
 import ./obstacles
 import ./refusal { Cause }
 import ./route { Route }
@@ -24,7 +25,7 @@ pub fn plan_day(day: Day, rounds: Size) -> Timetable {
   claim if succeeds { result.day == day }
   claim if fails Cause and day.jobs_out().size <= 12 { refusal.find(day) is not none }
 
-  timetable.approve(day, search(day, rounds).to_plan(day))
+  timetable.approve(day, layovers.add(day, search(day, rounds).to_plan(day)))
 }
 
 fn search(day: Day, rounds: Size) -> Route {

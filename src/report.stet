@@ -4,7 +4,7 @@ import unicode
 import ./clock
 import ./day { Day, JobId, PersonId }
 import ./obstacles
-import ./plan { Plan, Stop }
+import ./plan { Layover, Plan, Stop, is_aboard }
 import ./refusal { Cause }
 import ./timetable { Timetable }
 import ./whereabouts { Place }
@@ -64,7 +64,15 @@ fn timetable_rows(day: Day, plan: Plan) -> List<List<Text>> {
     ["Arrive", "Transfer", "Leave", "Place", "Waves", "Aboard", "Action", "Job", "Who"],
     first_row(day, plan),
   ]
-  for stop in plan.stops { rows.push(stop_row(day, stop)) }
+  for at, stop in plan.stops {
+    if stop.layover is some(layover) {
+      aboard = plan.passengers.filter(person => is_aboard(day, person, plan.stops[..at]))
+      rows.push(layover_row(day, layover, aboard))
+    }
+
+    rows.push(stop_row(day, stop))
+  }
+
   rows.push([clock.format(plan.returns), "-", "-", harbour, "-", "0", "land", "-", everyone])
   rows
 }
@@ -81,6 +89,21 @@ fn first_row(day: Day, plan: Plan) -> List<Text> {
     "-",
     "{aboard.size}",
     action,
+    "-",
+    names(day, aboard),
+  ]
+}
+
+fn layover_row(day: Day, layover: Layover, aboard: [PersonId]) -> List<Text> {
+  mooring = day.mooring else panic("only a day with a mooring has layovers")
+  [
+    clock.format(layover.arrives),
+    "-",
+    clock.format(layover.leaves),
+    mooring.site.name,
+    "-",
+    "{aboard.size}",
+    "moor",
     "-",
     names(day, aboard),
   ]

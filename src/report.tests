@@ -1,5 +1,5 @@
 import ./planner
-import ./samples { calm_day, job, resumed, technician }
+import ./samples { calm_day, job, resumed, technician, with_mooring }
 
 fn report_for(day: Day) -> Text { text(planner.plan_day(day, 0)) }
 
@@ -113,4 +113,13 @@ test "a boat at sea comes home, even with nothing to do and nobody aboard" {
 
 test "a passenger is listed even if the way home takes no time" {
   expect report_for(resumed(calm_day([]), "11:00", 0, [1], [])).contains("Bo   11:00-11:00  aboard")
+}
+
+test "a stay at the mooring has its own line, which names those aboard" {
+  at_sea = resumed(calm_day([job(35, 60)]), "11:00", 32, [0, 2], [(0, [1], "13:00")])
+  expect report_for(with_mooring(at_sea, 30)).contains("""
+    -       -         11:00  T32      -       2       resume   -     Ann, Cai
+    11:02   -         12:55  Buoy     -       2       moor     -     Ann, Cai
+    13:00   13:00     13:10  T35      1.00 m  3       pick up  Work  Bo
+    """)
 }
