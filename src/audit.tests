@@ -5,9 +5,10 @@ import ./day_file
 import ./planner
 import ./refusal
 import ./report
-import ./samples { file_for, random_day, random_day_at_sea }
+import ./samples { file_for, random_day, minutes_between, random_day_at_sea, with_random_mooring }
 
-// A line of the timetable. A harbour's line has one time, which stands for all three.
+// A line of the timetable. A harbour's line has one time, which stands for all three, and the
+// mooring's `starts` as it `leaves`.
 data Row {
   arrives: Int,
   starts: Int,
@@ -33,6 +34,11 @@ fn cells_under(title: Str, printed: Str) -> List<List<Text>> {
 fn number(text: Str) -> Int { text.to_int() else panic("that's a number") }
 fn minutes(time: Str) -> Int { number(time[..2]) * 60 + number(time[3..]) }
 
+fn site_named(day: Day, name: Str) -> Site {
+  if day.mooring is some(mooring) and mooring.site.name == name { return mooring.site }
+  day.jobs.first_where(job => job.turbine.name == name)?.turbine else day.harbour
+}
+
 fn read_rows(day: Day, printed: Str) -> List<Row> {
   cells_under("TIMETABLE", printed)[1..].map(cells => {
     times = cells[..3].filter(cell => cell != "-").map(cell => minutes(cell))
@@ -40,7 +46,7 @@ fn read_rows(day: Day, printed: Str) -> List<Row> {
       arrives: times[0],
       starts: times[times.size / 2],
       leaves: times[times.size - 1],
-      site: day.jobs.first_where(job => job.turbine.name == cells[3])?.turbine else day.harbour,
+      site: site_named(day, cells[3]),
       waves: cells[4],
       aboard: number(cells[5]),
       action: cells[6],
@@ -122,6 +128,12 @@ fn check_transfers(day: Day, rows: [Row]) {
   }
 
   for row in rows[1..rows.size - 1] {
+    if row.action == "moor" {
+      expect row.who == day.technicians.map(one => one.name).filter(name => aboard.has(name))
+      expect row.aboard == aboard.size and row.waves == "-" and row.job == "-"
+      continue
+    }
+
     expect row.leaves - row.starts == day.boat.transfer_minutes
     hours = day.sea.forecast[row.starts / 60..(row.leaves - 1) / 60 + 1]
     expect hours.filter_map(height => height).max() is some(most) and row.waves == "{most} m"
@@ -139,6 +151,37 @@ fn check_transfers(day: Day, rows: [Row]) {
   }
 
   expect left_at.is_empty()
+}
+
+// Each wait is at the mooring if it can be, for as long as it can be, and otherwise at the next
+// turbine.
+fn check_waits(day: Day, rows: [Row]) {
+  var from = rows[0], occupied = earlier_rows(day), expected = List<(Site, Int, Int)>()
+  for row in rows.filter(row => row.action == "drop off" or row.action == "pick up") {
+    var arrives = from.leaves + minutes_between(day, from.site.position, row.site.position)
+    if day.mooring is some(mooring) {
+      buoy = mooring.site.position
+      moors = from.leaves + minutes_between(day, from.site.position, buoy)
+      leaves = row.starts - minutes_between(day, buoy, row.site.position)
+      is_worth_it =
+        leaves - moors >= mooring.min_stay_minutes or (from.site == mooring.site and leaves > moors)
+      if is_worth_it
+          and occupied.all(
+            team => minutes_between(day, buoy, team.site.position) <= day.return_minutes
+          ) {
+        expected.push((mooring.site, moors, leaves))
+        arrives = row.starts
+      }
+    }
+
+    expect row.arrives == arrives
+    occupied.retain(team => team.job != row.job)
+    if row.action == "drop off" { occupied.push(row) }
+    from = row
+  }
+
+  expect rows.filter(row => row.action == "moor").map(row => (row.site, row.arrives, row.leaves))
+    == expected
 }
 
 fn check_jobs(day: Day, rows: [Row], left: [List<Text>]) {
@@ -220,18 +263,23 @@ fn check_minute(day: Day, rows: [Row], history: [Row], spells: [Spell], name: Te
   expect listed.map(spell => spell.place) == [place]
 }
 
+fn printed_plan(day: Day) -> Text {
+  report.text(planner.plan_day(day_file.parse(file_for(day)), 20))
+}
+
 fn check_printed_plan(planned: Day) {
-  printed = report.text(planner.plan_day(day_file.parse(file_for(planned)), 20))
+  printed = printed_plan(planned)
   rows = read_rows(planned, printed)
   check_jobs(planned, rows, cells_under("LEFT FOR ANOTHER DAY", printed))
   check_totals(planned, rows, printed)
   if rows.is_empty() { return }
   check_legs(planned, rows)
   check_transfers(planned, rows)
+  check_waits(planned, rows)
   spells = read_spells(printed)
   passengers = rows[rows.size - 1].who
   expect spells.all(spell => passengers.has(spell.name))
-  history = earlier_rows(planned) + rows[1..]
+  history = earlier_rows(planned) + rows[1..].filter(row => row.action != "moor")
   for name in passengers {
     for minute in rows[0].leaves..rows[rows.size - 1].arrives {
       check_minute(planned, rows, history, spells, name, minute)
@@ -248,4 +296,36 @@ test "so is one that starts at sea" (seed: u32) {
   set_time_limit(120s)
   at_sea = random_day_at_sea(seed, seed % 5, 8)
   if refusal.find(at_sea) is none { check_printed_plan(at_sea) }
+}
+
+// Half of these start at sea.
+fn random_day_with_mooring(seed: u32) -> Day {
+  day = if seed % 2 == 0 { random_day(seed, 8, 4) } else { random_day_at_sea(seed, seed % 5, 4) }
+  with_random_mooring(day, seed)
+}
+
+test "so is one with a mooring" (seed: u32) {
+  set_time_limit(120s)
+  moored = random_day_with_mooring(seed)
+  if moored.so_far is none or refusal.find(moored) is none { check_printed_plan(moored) }
+}
+
+// All of the report, or of the refusal, but for the stays and the arrivals before a transfer.
+fn apart_from_waits(day: Day) -> List<List<Text>> {
+  printed = printed_plan(day) catch refusal.Cause(cause) {
+    return [[report.no_safe_plan(day, cause)]]
+  }
+
+  timetable = cells_under("TIMETABLE", printed)
+    .filter(cells => not cells.has("moor"))
+    .map(cells => copy cells[Int(cells.has("drop off") or cells.has("pick up"))..])
+  timetable + [[printed.lines()[0], printed.cut_text("WHO IS WHERE").1 else panic("it's printed")]]
+}
+
+test "the mooring changes only where the boat waits" (seed: u32) {
+  set_time_limit(120s)
+
+  // Without the mooring, the file lists `boat_at` as a turbine.
+  moored = random_day_with_mooring(seed)
+  expect apart_from_waits(moored) == apart_from_waits(Day { ..moored, mooring: none })
 }
