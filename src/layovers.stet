@@ -3,9 +3,23 @@
 import ./day { Day, Mooring }
 import ./plan { Layover, Plan, Stop }
 
+// They differ only in where the boat waits before each transfer.
+spec fn is_same_work(before: Plan, after: Plan) -> Bool {
+  after == Plan { ..before, stops: after.stops }
+    and after.stops.size == before.stops.size
+    and every at, stop in after.stops {
+      stop == Stop { ..before.stops[at], layover: stop.layover, arrives: stop.arrives }
+    }
+}
+
 pub fn add(day: Day, take plan: Plan) -> Plan {
+  claim is_same_work(old plan, result)
+  claim if day.mooring is none { result == old plan }
+
   mooring = day.mooring else return plan
   for at in 0..plan.stops.size {
+    invariant is_same_work(old plan, plan)
+
     layover = layover_before(day, mooring, plan, at) else continue
     edit stop = plan.stops[at]
     stop.layover = layover

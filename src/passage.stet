@@ -27,6 +27,30 @@ pub proof fn every_stop_can_be_made(timetable: Timetable, at: Size) {
   sailing.enough_time(day.boat.speed, stop.arrives - leaves, from.position, stop.turbine.position)
 }
 
+// It's also quick enough to sail to the mooring, stay there, and sail on to the stop.
+pub proof fn every_layover_can_be_made(timetable: Timetable, at: Size) {
+  spec (day, plan) = (timetable.day, timetable.plan)
+  spec stop = plan.stops[at]
+  spec from = if at == 0 { origin(day) } else { plan.stops[at - 1].turbine }
+  spec leaves = if at == 0 { plan.leaves } else { plan.stops[at - 1].ends }
+
+  require at < plan.stops.size
+
+  claim if stop.layover is some(layover) {
+    day.mooring is some(mooring)
+      and can_sail(day, from, leaves, mooring.site, layover.arrives)
+      and layover.arrives < layover.leaves
+      and can_sail(day, mooring.site, layover.leaves, stop.turbine, stop.arrives)
+  }
+
+  prove Rule.sailing.holds(day, plan)
+  if stop.layover is some(layover) and day.mooring is some(mooring) {
+    spec buoy = mooring.site.position
+    sailing.enough_time(day.boat.speed, layover.arrives - leaves, from.position, buoy)
+    sailing.enough_time(day.boat.speed, stop.arrives - layover.leaves, buoy, stop.turbine.position)
+  }
+}
+
 pub proof fn the_boat_is_home_in_time(timetable: Timetable) {
   spec (day, plan) = (timetable.day, timetable.plan)
 

@@ -25,6 +25,7 @@ pub fn Rule.holds(self, day: Day, plan: Plan) -> Bool {
     :return_time => boat_stays_near(day, plan.stops)
       and boat_is_near_until_fetched(day, plan.stops)
       and layovers_are_near(day, plan.stops)
+      and layovers_are_near_until_fetched(day, plan.stops)
     :sailing => legs_can_be_sailed(day, plan) and layovers_can_be_sailed(day, plan)
     :teams => jobs_are_staffed(day, plan.stops) and jobs_get_their_time(day, plan.stops)
     :jobs => jobs_are_accounted_for(day, plan)
@@ -174,15 +175,40 @@ fn boat_is_near_until_fetched(day: Day, stops: [Stop]) -> Bool {
 // A stop's layover comes before its transfer, so a team is out during its pickup's, and not during
 // its drop-off's.
 fn layovers_are_near(day: Day, stops: [Stop]) -> Bool {
-  mooring = day.mooring else return true
+  claim if result {
+    every off in 0..stops.size {
+      every on in off + 1..stops.size {
+        if is_stay(stops[off], stops[on]) {
+          every at in off + 1..on + 1 { layover_is_near(day, stops[at], stops[off]) }
+        }
+      }
+    }
+  }
+
   every_stay(stops, (off, on) => {
-    day.is_within_return_time(mooring.site.position, stops[off].turbine.position)
-      or every at in off + 1..on + 1 { stops[at].layover is none }
+    every at in off + 1..on + 1 { layover_is_near(day, stops[at], stops[off]) }
   })
-    and every_fetch(day, stops, on => {
-      day.is_within_return_time(mooring.site.position, stops[on].turbine.position)
-        or every at in 0..on + 1 { stops[at].layover is none }
-    })
+}
+
+fn layovers_are_near_until_fetched(day: Day, stops: [Stop]) -> Bool {
+  claim if result {
+    every on in 0..stops.size {
+      if is_fetch(day, stops[on]) {
+        every at in 0..on + 1 { layover_is_near(day, stops[at], stops[on]) }
+      }
+    }
+  }
+
+  every_fetch(day, stops, on => {
+    every at in 0..on + 1 { layover_is_near(day, stops[at], stops[on]) }
+  })
+}
+
+// A layover on a day with no mooring breaks the rule about sailing.
+fn layover_is_near(day: Day, stop: Stop, occupied: Stop) -> Bool {
+  stop.layover is none
+    or day.mooring is not some(mooring)
+    or day.is_within_return_time(mooring.site.position, occupied.turbine.position)
 }
 
 fn legs_can_be_sailed(day: Day, plan: Plan) -> Bool {

@@ -32,8 +32,37 @@ spec fn stay_is_safe(day: Day, stops: [Stop], off: Size, on: Size) -> Bool {
 }
 
 spec fn leg_is_near(day: Day, from: Stop, to: Stop, occupied: Stop) -> Bool {
-  (a, b, target) = (from.turbine.position, to.turbine.position, occupied.turbine.position)
-  sailing.can_reach_throughout(day.boat.speed, day.return_minutes, a, b, target)
+  way_is_near(day, from.turbine.position, to, occupied.turbine.position)
+}
+
+// The way to a stop is one straight line, or two if the boat calls at the mooring.
+spec fn way_is_near(day: Day, from: Position, to: Stop, target: Position) -> Bool {
+  (speed, minutes) = (day.boat.speed, day.return_minutes)
+  if to.layover is none {
+    sailing.can_reach_throughout(speed, minutes, from, to.turbine.position, target)
+  } else {
+    day.mooring is some(mooring)
+      and sailing.can_reach_throughout(speed, minutes, from, mooring.site.position, target)
+      and sailing.can_reach_throughout(
+        speed, minutes, mooring.site.position, to.turbine.position, target,
+      )
+  }
+}
+
+proof fn ends_cover_the_way(day: Day, from: Position, to: Stop, target: Position) {
+  require day.is_within_return_time(from, target)
+  require day.is_within_return_time(to.turbine.position, target)
+  require to.layover is none
+    or (day.mooring is some(mooring) and day.is_within_return_time(mooring.site.position, target))
+
+  claim way_is_near(day, from, to, target)
+
+  spec (speed, minutes) = (day.boat.speed, day.return_minutes)
+  sailing.ends_cover_the_leg(speed, minutes, from, to.turbine.position, target)
+  if to.layover is not none and day.mooring is some(mooring) {
+    sailing.ends_cover_the_leg(speed, minutes, from, mooring.site.position, target)
+    sailing.ends_cover_the_leg(speed, minutes, mooring.site.position, to.turbine.position, target)
+  }
 }
 
 // Whoever is dropped off is later picked up from that turbine, and is safe until then.
@@ -65,13 +94,12 @@ proof fn stays_are_safe(timetable: Timetable, off: Size, on: Size) {
   claim stay_is_safe(day, stops, off, on)
 
   prove Rule.return_time.holds(day, timetable.plan)
+  prove Rule.sailing.holds(day, timetable.plan)
   prove every leg in off..on { leg_is_near(day, stops[leg], stops[leg + 1], stops[off]) } by {
-    spec (a, b) = (stops[leg].turbine.position, stops[leg + 1].turbine.position)
-    sailing.ends_cover_the_leg(
-      day.boat.speed,
-      day.return_minutes,
-      a,
-      b,
+    ends_cover_the_way(
+      day,
+      stops[leg].turbine.position,
+      stops[leg + 1],
       stops[off].turbine.position,
     )
   }
@@ -83,13 +111,7 @@ spec fn wait_is_safe(day: Day, so_far: SoFar, stops: [Stop], on: Size) -> Bool {
   require on < stops.size
 
   day.sea.stays_calm(so_far.now, stops[on].ends)
-    and sailing.can_reach_throughout(
-      day.boat.speed,
-      day.return_minutes,
-      so_far.boat_at.position,
-      stops[0].turbine.position,
-      stops[on].turbine.position,
-    )
+    and way_is_near(day, so_far.boat_at.position, stops[0], stops[on].turbine.position)
     and every leg in 0..on { leg_is_near(day, stops[leg], stops[leg + 1], stops[on]) }
 }
 
@@ -126,20 +148,14 @@ proof fn waits_are_safe(timetable: Timetable, so_far: SoFar, on: Size) {
 
   claim wait_is_safe(day, so_far, stops, on)
 
-  spec (speed, minutes, target) = (day.boat.speed, day.return_minutes, stops[on].turbine.position)
+  spec target = stops[on].turbine.position
   prove Rule.return_time.holds(day, timetable.plan)
+  prove Rule.sailing.holds(day, timetable.plan)
 
   // The rule covers both ends of each leg, and the first begins at `boat_at`.
-  sailing.ends_cover_the_leg(
-    speed,
-    minutes,
-    so_far.boat_at.position,
-    stops[0].turbine.position,
-    target,
-  )
+  ends_cover_the_way(day, so_far.boat_at.position, stops[0], target)
   prove every leg in 0..on { leg_is_near(day, stops[leg], stops[leg + 1], stops[on]) } by {
-    spec (a, b) = (stops[leg].turbine.position, stops[leg + 1].turbine.position)
-    sailing.ends_cover_the_leg(speed, minutes, a, b, target)
+    ends_cover_the_way(day, stops[leg].turbine.position, stops[leg + 1], target)
   }
 }
 
