@@ -44,15 +44,17 @@ expect_equal "jobs left" "$(grep -c '^J[0-9]' plan)" "$((1000 - dropped))"
 day 2000 200 200 1 3 0 | "$PROGRAM" - --rounds 10 > plan
 expect_equal "stops" "$(grep -c -e ' drop off ' -e ' pick up ' plan)" 1434
 
-# at_sea TEAMS
-# Takes up a day from standard input at midnight, with person N out on job N until minute N.
+# at_sea TEAMS [MINUTES_APART]
+# Takes up a day from standard input at midnight, with person N out on job N until minute N, or with
+# the teams ready this many minutes apart.
 at_sea() {
   sed 's/}$//'
-  awk -v teams="$1" 'BEGIN {
+  awk -v teams="$1" -v apart="${2:-1}" 'BEGIN {
     printf ",\"so_far\":{\"now\":\"00:00\",\"boat_at\":\"T0\",\"aboard\":[],\"done\":[],\"out\":["
     for (i = 0; i < teams; i++) {
       printf "%s{\"job\":\"J%d\",\"turbine\":\"T%d\",", i ? "," : "", i, i * 37 % 300
-      printf "\"team\":[\"P%d\"],\"ready_at\":\"%02d:%02d\"}", i, i / 60, i % 60
+      ready = (i + 1) * apart - 1
+      printf "\"team\":[\"P%d\"],\"ready_at\":\"%02d:%02d\"}", i, ready / 60, ready % 60
     }
     print "]}}"
   }'
@@ -75,3 +77,14 @@ expect_equal "exit code" "$code" 1
 expect_equal "bytes printed" "$(($(wc -c < plan)))" 0
 expect_equal "verdicts" "$(grep -c 'no safe plan was found' error)" 1
 expect_equal "teams named" "$(grep -c ': on T' error)" 1441
+
+# moored
+# Gives a day from standard input a mooring beside turbine T0.
+moored() {
+  sed 's/^{/{"mooring":{"name":"Buoy","east_m":0,"north_m":0,"min_stay_minutes":1},/'
+}
+
+# The most stays that a day can have is 720, each of a minute, with a pickup after it.
+day 720 720 720 1 3 0 | at_sea 720 2 | moored | "$PROGRAM" - --rounds 10 > plan
+expect_equal "pickups" "$(grep -c ' pick up ' plan)" 720
+expect_equal "stays" "$(grep -c ' moor ' plan)" 720
