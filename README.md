@@ -31,7 +31,8 @@ plan, even an empty one, 1 for no safe plan, 2 for a mistake in the input, and 3
 be written.
 
 ## The day's file
-Start from [examples/day.json](examples/day.json). Every field but `priority` and `so_far` is required.
+Start from [examples/day.json](examples/day.json). Every field but `priority`, `mooring` and `so_far`
+is required.
 
 | Field | Meaning |
 |-|-|
@@ -47,13 +48,30 @@ Start from [examples/day.json](examples/day.json). Every field but `priority` an
 The search aims for the greatest total priority, so a job of priority 5 is worth five ordinary ones.
 It finds a good plan, though not always the best. [NOTES.md](NOTES.md) has the finer rules.
 
+## Waiting at the mooring
+If the farm has a buoy where the boat can lie with its engines off, add `mooring`, with all of these fields:
+
+    "mooring": {"name": "Buoy", "east_m": 25000, "north_m": 7000, "min_stay_minutes": 30}
+
+Each stay there gets a line, which counts and names those aboard. The jobs, the teams and the times of
+the transfers, the departure and the return don't change.
+
+```
+07:16   07:16     07:26  B3       0.80 m  0       drop off  Yaw sensor  Ann, Bo
+07:30   -         09:22  Buoy     -       0       moor      -           -
+09:26   09:26     09:36  B3       0.90 m  2       pick up   Yaw sensor  Ann, Bo
+```
+
+The boat still waits at the next turbine if the trip would give it less than `min_stay_minutes` at the
+mooring, or if the mooring is beyond the return time of a team that's out.
+
 ## Replanning from sea
 To replan with teams already out, add `so_far`, as in [examples/replan.json](examples/replan.json).
 All of its fields are required.
 
 | Field | Meaning |
 |-|-|
-| `now`, `boat_at` | When the boat is free, and at which turbine. `leave_after` and earlier waves no longer matter |
+| `now`, `boat_at` | When the boat is free, and at which turbine, or the mooring. `leave_after` and earlier waves no longer matter |
 | `aboard` | The names of the technicians on the boat |
 | `out` | Each has a `job`, its `turbine`, the names of its `team`, and when it's finished, as `ready_at`, which may be past |
 | `done` | Each has a `job` and its `turbine`. The report leaves these out |
@@ -91,10 +109,11 @@ that the report is only printed for a plan that has passed, for the day that was
 3. Every minute of every transfer, and of every stay on a turbine, has a forecast within the limit.
    For a team that's already out, the stay counts from `now`.
 4. From a drop-off, or from `now`, to the pickup, the boat is within the return time of that turbine at
-   every point of every straight leg, and not just at the stops. That's sailing time, with no transfer
-   counted.
-5. Every leg can be sailed at the boat's speed. Each transfer begins once the boat is there, and gets
-   its time. The boat leaves within the hours given, or from `boat_at` at `now`, and is back in time.
+   every point of every straight leg, and not just at the stops. That includes the mooring and the legs
+   to and from it. It's sailing time, with no transfer counted.
+5. Every leg can be sailed at the boat's speed, including those to and from the mooring. Each transfer
+   begins once the boat is there, and gets its time. The boat leaves within the hours given, or from
+   `boat_at` at `now`, and is back in time.
 6. Each team that's dropped off goes to its job's turbine, has as many different people as the job
    needs, and has each of its skills. None of them is fetched before the job has had all its minutes.
 7. Each new job has one drop-off and one pickup, or has no stop and is listed once for another day.
@@ -103,8 +122,10 @@ that the report is only printed for a plan that has passed, for the day that was
 
 **Also proved:**
 - The day that's planned has the file's own wave limit, forecast, return time, hours, boat, places,
-  technicians, jobs and `so_far` (src/day_file.stet). Decoding the JSON, reading a time such as 07:30,
-  which names count as the same, and which files are accepted are only tested.
+  technicians, jobs, `mooring` and `so_far` (src/day_file.stet). Decoding the JSON, reading a time such
+  as 07:30, which names count as the same, and which files are accepted are only tested.
+- Moving the search's waits to the mooring changes no job, team, head count or transfer time, nor the
+  departure or the return (src/layovers.stet). That the search itself ignores the mooring is only tested.
 - With up to 12 teams out, the planner only answers "no safe plan" if no plan at all could pass the
   check (src/refusal_is_true.stet). Which cause it gives, and the time, are only tested.
 - If a job is left for want of a skill, technicians, seats, time or a calm spell, that reason is true,
@@ -117,6 +138,8 @@ that the report is only printed for a plan that has passed, for the day that was
 **Only tested:**
 - The printed text, including who is where. A test writes random days as files, and follows their
   printed plans minute by minute.
+- That each wait is at the mooring whenever it can be, for as long as it can be, and that no trip is
+  made for less than `min_stay_minutes`.
 - That the search's plan passes the check, and that the check refuses no good plan.
 - That no job is cut short if all that are out could finish, that the greatest priority of them is
   finished, and that a team that's cut short works as long as it can. Tests try every order of up to six
