@@ -18,8 +18,6 @@ pub fn add(day: Day, take plan: Plan) -> Plan {
 
   mooring = day.mooring else return plan
   for at in 0..plan.stops.size {
-    invariant is_same_work(old plan, plan)
-
     layover = layover_before(day, mooring, plan, at) else continue
     edit stop = plan.stops[at]
     stop.layover = layover

@@ -59,6 +59,8 @@ proof fn ends_cover_the_way(day: Day, from: Position, to: Stop, target: Position
 
   spec (speed, minutes) = (day.boat.speed, day.return_minutes)
   sailing.ends_cover_the_leg(speed, minutes, from, to.turbine.position, target)
+
+  // The mooring splits the way into two legs, and each has both of its ends in range.
   if to.layover is not none and day.mooring is some(mooring) {
     sailing.ends_cover_the_leg(speed, minutes, from, mooring.site.position, target)
     sailing.ends_cover_the_leg(speed, minutes, mooring.site.position, to.turbine.position, target)
