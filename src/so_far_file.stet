@@ -66,6 +66,10 @@ fn DayEntry.keys(self) -> Keys {
 }
 
 fn mooring_named(name: Str, mooring: Mooring?) -> Site? {
+  claim if result is some(found) {
+    mooring?.site == found and name_key(found.name) == name_key(name)
+  }
+
   site = (try mooring).site
   if name_key(site.name) == name_key(name) { site } else { none }
 }
