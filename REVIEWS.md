@@ -1,0 +1,58 @@
+# Reviews
+
+## 2027-01-08, at 85063af (after the mooring)
+One bug, which loses work. I saw no unsafe plan, no wrong head count, no false "no safe plan" and no panic.
+
+### Bug: from the harbour, a day of three jobs that all fit gets only two, at any `--rounds`
+```json
+{"harbour": {"name": "H", "east_m": 0, "north_m": 0},
+ "boat": {"speed_knots": 20, "seats": 6, "transfer_minutes": 10},
+ "leave_after": "07:00", "back_by": "18:00", "return_minutes": 30, "wave_limit_m": 1.5,
+ "waves_m": {"07:00": 1, "08:00": 1, "09:00": 1, "10:00": 1, "11:00": 1, "12:00": 1, "13:00": 1},
+ "turbines": [{"name": "T1", "east_m": 22000, "north_m": 5000},
+              {"name": "T2", "east_m": 15000, "north_m": 6000},
+              {"name": "T3", "east_m": 15000, "north_m": 2000}],
+ "technicians": [{"name": "Ann", "skills": []}, {"name": "Bo", "skills": []},
+                 {"name": "Cai", "skills": []}, {"name": "Dee", "skills": []}],
+ "jobs": [{"name": "A", "turbine": "T1", "minutes": 240, "people": 2, "skills": []},
+          {"name": "B", "turbine": "T2", "minutes": 180, "people": 2, "skills": []},
+          {"name": "C", "turbine": "T3", "minutes": 150, "people": 2, "skills": []}]}
+```
+- **Right answer:** all three jobs. Drop off C at 07:25 and A at 07:48, pick up C at 10:05 and carry
+  that team to B at 10:22, then pick up A at 11:58 and B at 13:32. Everyone is aboard with 18 minutes of
+  calm to spare, and home at 14:09. The program prints this very plan if the day is given as `so_far`,
+  at 07:00, with everyone aboard at a turbine that's placed on the harbour.
+- **Why:** SPEC.md says that a team that finishes early can be carried to a second job, and NOTES.md
+  leaves jobs by priority "when not all jobs fit". README.md does warn that the plan isn't always the
+  best, but this is the smallest day on which two teams share the work, and searching longer doesn't help.
+- **What it did:** `Jobs planned: 2 of 3`, home at 12:34, and C is left with `no room was found for it
+  in this plan`. It's still 2 of 3 with `--rounds 1000000`.
+- **How often:** I drew 6,000 days like this one, with jobs of 1 to 4 hours and a calm that ends at 11:00
+  to 14:00. All three jobs fit on 3,629 of them, and the program left one on 141 of those (4%).
+
+### For the owner to decide
+These follow the tickets or NOTES.md, or are small, so I don't count them as bugs.
+- **A team that's left out of `so_far` is left on its turbine, with no warning.** Take the Gearbox oil
+  entry out of examples/replan.json. The boat sails home, Cai and Eli are `all day ashore`, and the exit
+  code is 0. Nothing in the file could reveal the slip. Should `so_far` also say how many sailed, or who is ashore?
+- **The boat may lie at the mooring, engines off, in any sea.** Give examples/day.json the ticket's
+  mooring, 6 m waves at 10:00 and 11:00, and 1 m at 15:00 and 16:00. Ann and Bo are at the buoy from 09:40
+  to 11:57, and Waves shows `-`. Should there be a limit for the boat, or a warning?
+- **Some invisible characters are refused, with a puzzling message.** NOTES.md says that they're ignored
+  in names. But `"Dee\u200e"`, with the direction mark that pasted text can have, exits 2 with `must be
+  one line of text that isn't blank`, though it looks like just that. So do U+202C and a trailing tab.
+
+### What I tried
+- 11,000 random days of up to 22 jobs, from the harbour and from sea, with and without a mooring. A
+  separate model followed each printed plan: legs, waves, return time, teams, head counts, who is where,
+  and that each possible stay at the mooring is made in full. With up to seven teams out, it checked each
+  "no safe plan", its cause and its time. Each day with a mooring was also run with it as a turbine. All agreed.
+- About 7,000 days of up to five jobs against an exhaustive search. No priority of a job that's out was
+  lost needlessly. Eight plans had less priority than the best, all of them from the harbour.
+- 300 days on which 9 to 16 teams can only just all finish, at `--rounds 0`. All finished.
+- 500 plans replanned from one of their own stops, with nothing changed. None was refused or cut short.
+  Two gained priority, and two lost a point.
+- Files that are cut short, doubled, in UTF-16 or have a repeated key, extreme numbers, odd names,
+  midnight, each mistake in `min_stay_minutes`, the program's own output as input, and a full disk.
+- Up to 1,000 jobs, 300 technicians and 30 teams out. The slowest took 49 s, at sea, where 51 of 60 jobs
+  fit. A day where 28 of 60 fit took 25 s, which is more than README.md would lead one to expect.
