@@ -78,9 +78,9 @@ All of its fields are required.
 
 The timetable then begins with `resume`. The passengers are those aboard or out, and nobody joins
 them. The other jobs are new, and are planned in full or not at all. A team that's out is fetched
-before `ready_at` only if they can't all finish safely. It then works as long as it can, and its job
-is left as `cut short with 70 min left`. Finishing the greatest priority of the jobs that are out
-comes before any new job.
+before `ready_at` only if they can't all finish safely. It then works as long as it can, unless
+fetching it sooner gets a new job done, and its job is left as `cut short with 70 min left`. Finishing
+the greatest priority of the jobs that are out comes before any new job.
 
 If the rules can't be kept, no plan is printed. The error says `no safe plan`, names each team that's
 out and its turbine, and gives the first of these causes that applies:
@@ -95,19 +95,22 @@ exact, at any `--rounds`. With more, it still plans, but it may miss a safe plan
 needlessly. If it finds none, it says only that none was found.
 
 ## How far to trust it
-**Checked on every run.** The search isn't proved. Its plan is checked against rules 1 to 7 of
-NOTES.md (src/rules.stet), and if it broke one, the program would stop and print no plan. It's proved
-that the report is only printed for a plan that has passed, for the day that was read.
+**Checked on every run.** The search isn't proved. Its plan is checked against the seven rules below
+(src/rules.stet), and if it broke one, the program would stop and print no plan. It's proved that the
+report is only printed for a plan that has passed, for the day that was read. The proofs are about that
+plan, and turning it into the printed text is only tested. They also take the file's word: someone
+who is out, but missing from `so_far`, counts as ashore and isn't fetched.
 
 **Proved** of any plan that passes that check (src/timetable.stet and its parts), rule by rule:
 1. Everyone dropped off is later picked up from the same turbine, and everyone out at `now` from their
    job's. The boat sails home with all of its passengers.
-2. At every stop, the head count is the number of passengers who aren't on a turbine, and it changes
-   by just the size of the team. Only someone aboard steps off, and only someone who's out steps on.
-   The passengers are all different technicians, and are no more than the seats. With `so_far`, they're
-   just those who are aboard or out.
+2. After every drop-off and pickup, the head count is the number of passengers who aren't on a turbine,
+   and it has changed by just the size of the team. Only someone aboard steps off, and only someone
+   who's out steps on. The passengers are all different technicians, and are no more than the seats.
+   With `so_far`, they're just those who are aboard or out.
 3. Every minute of every transfer, and of every stay on a turbine, has a forecast within the limit.
-   For a team that's already out, the stay counts from `now`.
+   For a team that's already out, the stay counts from `now`. The limit doesn't cover people who are
+   aboard, whether the boat is under way, waiting or at the mooring.
 4. From a drop-off, or from `now`, to the pickup, the boat is within the return time of that turbine at
    every point of every straight leg, and not just at the stops. That includes the mooring and the legs
    to and from it. It's sailing time, with no transfer counted.
@@ -128,22 +131,23 @@ that the report is only printed for a plan that has passed, for the day that was
   departure or the return (src/layovers.stet). That the search itself ignores the mooring is only tested.
 - With up to 12 teams out, the planner only answers "no safe plan" if no plan at all could pass the
   check (src/refusal_is_true.stet). Which cause it gives, and the time, are only tested.
-- If a job is left for want of a skill, technicians, seats, time or a calm spell, that reason is true,
-  and no plan that passes the check could have done the job (src/obstacles.stet). "No team of 2 has
-  all of its skills" and "it needs someone who is ashore" are only tested, and "no room was found"
-  doesn't say that there's none.
-- The search for a calm spell finds the first that there is. A turbine only counts as beyond the
-  return time if it is, once the distance is rounded up to a whole metre.
+- If a job is left because nobody has a skill, there are too few technicians or seats, the boat couldn't
+  be back in time, or no calm spell is long enough, that reason is true. No plan that passes the check
+  could have done the job (src/obstacles.stet). "No team of 2 has all of its skills" and "it needs
+  someone who is ashore" are only tested. After "no room was found", the job may still fit in another plan.
+- The return time has no hidden margin: a place only counts as too far if it is, once the distance is
+  rounded up to a whole metre.
 
 **Only tested:**
-- The printed text, including who is where. A test writes random days as files, and follows their
-  printed plans minute by minute.
+- The printed text, including who is where, and the head counts on the `board`, `resume` and `moor`
+  lines. A test writes random days as files, and follows their printed plans minute by minute.
 - That each wait is at the mooring whenever it can be, for as long as it can be, and that no trip is
   made for less than `min_stay_minutes`.
 - That the search's plan passes the check, and that the check refuses no good plan.
 - That no job is cut short if all that are out could finish, that the greatest priority of them is
   finished, and that a team that's cut short works as long as it can. Tests try every order of up to six
   teams, and days on which 12 can only just finish.
-- How good the plans are. Tests compare their total priority with an exhaustive search's on days of
-  four jobs, and on small days at sea. Others cover finding a team on a long roster, finding seats for
-  specialists, and each step of the order in NOTES.md for plans of equal priority.
+- How good the plans are. Even on a day of three jobs, one that would fit may be left. Tests compare the
+  total priority with an exhaustive search's on some days of four jobs, and on small days at sea. Others
+  cover finding a team on a long roster, finding seats for specialists, and each step of the order in
+  NOTES.md for plans of equal priority.
