@@ -677,3 +677,67 @@ test "a mooring with a turbine's name, or with no least stay, is a mistake" with
     }
   })
 }
+
+fn replanned_with_one_finished(mooring: Str) -> CommandResult {
+  waves = `"10:00": 1, "11:00": 1, "12:00": 1, "13:00": 1, "14:00": 1`
+  so_far = """
+    "now": "10:30", "boat_at": "B3", "aboard": [],
+    "out": [
+      \{"job": "Gearbox oil", "turbine": "A2", "team": ["Cai", "Eli"], "ready_at": "10:00"},
+      \{"job": "Yaw sensor", "turbine": "B3", "team": ["Dee", "Fay"], "ready_at": "14:00"},
+      \{"job": "Converter fault", "turbine": "A1", "team": ["Ann", "Bo"], "ready_at": "14:40"}
+    ],
+    "done": []
+    """
+  moored(waves, 7, [converter_fault, gearbox_oil, yaw_sensor_for_two], mooring, so_far)
+}
+
+test "a team that has finished is fetched at once, though that means more sailing" with scenarios {
+  stdout = """
+    Jobs planned: 3 of 3. Technicians sailing: 6 of 7.
+
+    TIMETABLE
+    Arrive  Transfer  Leave  Place    Waves   Aboard  Action   Job              Who
+    -       -         10:30  B3       -       0       resume   -                -
+    10:35   10:35     10:45  A2       1.00 m  2       pick up  Gearbox oil      Cai, Eli
+    10:47   -         13:56  Buoy     -       2       moor     -                Cai, Eli
+    14:00   14:00     14:10  B3       1.00 m  4       pick up  Yaw sensor       Dee, Fay
+    14:17   14:40     14:50  A1       1.00 m  6       pick up  Converter fault  Ann, Bo
+    15:31   -         -      Harbour  -       0       land     -                Ann, Bo, Cai, Dee, Eli, Fay
+
+    WHO IS WHERE
+    Ann  10:30-14:40  on A1 for Converter fault
+    Ann  14:40-14:50  crossing from A1
+    Ann  14:50-15:31  aboard
+    Bo   10:30-14:40  on A1 for Converter fault
+    Bo   14:40-14:50  crossing from A1
+    Bo   14:50-15:31  aboard
+    Cai  10:30-10:35  on A2 for Gearbox oil
+    Cai  10:35-10:45  crossing from A2
+    Cai  10:45-15:31  aboard
+    Dee  10:30-14:00  on B3 for Yaw sensor
+    Dee  14:00-14:10  crossing from B3
+    Dee  14:10-15:31  aboard
+    Eli  10:30-10:35  on A2 for Gearbox oil
+    Eli  10:35-10:45  crossing from A2
+    Eli  10:45-15:31  aboard
+    Fay  10:30-14:00  on B3 for Yaw sensor
+    Fay  14:00-14:10  crossing from B3
+    Fay  14:10-15:31  aboard
+    Gus  all day      ashore
+
+    LEFT FOR ANOTHER DAY
+    Nothing.
+
+    """
+  with_no_mooring = stdout
+    .replace(
+      "10:47   -         13:56  Buoy     -       2       moor     -                Cai, Eli\n",
+      "",
+    )
+    .replace("14:00   14:00", "10:50   14:00")
+  with_tool(() => {
+    expect replanned_with_one_finished("null") == CommandResult { stdout: with_no_mooring }
+    expect replanned_with_one_finished(buoy(30)) == CommandResult { stdout }
+  })
+}
