@@ -1,5 +1,6 @@
 // Follows a printed plan minute by minute, as a coordinator would, and checks it against the spec.
 // It uses none of the program's rules, so it also covers them, the reading and the printing.
+import random
 import ./day { Day, Site, TeamOut }
 import ./day_file
 import ./planner
@@ -184,6 +185,57 @@ fn check_waits(day: Day, rows: [Row]) {
     == expected
 }
 
+// No pickup could be moved before an earlier transfer without making something later.
+fn check_pickups_are_prompt(day: Day, rows: [Row]) {
+  transfers = rows.filter(row => row.action == "drop off" or row.action == "pick up")
+  began = Row { ..rows[0], leaves: day.so_far?.now else day.leave_after }
+  landing = rows[rows.size - 1]
+  expect can_be_made(day, began, earlier_rows(day), transfers + [landing])
+  for from, pickup in transfers {
+    if pickup.action != "pick up" { continue }
+    for to in 0..from {
+      moved = transfers[..to] + [pickup] + transfers[to..from] + transfers[from + 1..] + [landing]
+      expect not can_be_made(day, began, earlier_rows(day), moved)
+    }
+  }
+}
+
+// Whether the boat could go on from `last` to these lines in this order, and be no later for any of
+// them, with nobody losing a minute's work. `out` has the drop-offs of the teams that are out.
+fn can_be_made(day: Day, last: Row, out: [Row], to_come: [Row]) -> Bool {
+  row = to_come[0]
+  arrives = last.leaves + minutes_between(day, last.site.position, row.site.position)
+  if row.action == "land" { return arrives <= row.arrives }
+  if row.action == "drop off" {
+    var times: List<Int> = [arrives]
+    for hour in arrives / 60 + 1..24 {
+      if out.is_empty() and not is_calm_hour(day, hour - 1) { times.push(hour * 60) }
+    }
+
+    return times.any(starts => {
+      made = Row { ..row, starts, leaves: starts + day.boat.transfer_minutes }
+      starts <= row.starts and can_be_made(day, made, out + [made], to_come[1..])
+    })
+  }
+
+  drop_off = out.first_where(team => team.job == row.job) else return false
+  id = day.jobs.find_where(job => job.name == row.job) else panic("it's one of the jobs")
+  stops_work = match day.team_out(id) {
+    some(team) => min(team.ready_at, row.starts)
+    none => drop_off.leaves + day.jobs[id].minutes
+  }
+
+  starts = max(arrives, stops_work)
+  made = Row { ..row, starts, leaves: starts + day.boat.transfer_minutes }
+  starts <= row.starts
+    and (every hour in drop_off.starts / 60..=(made.leaves - 1) / 60 { is_calm_hour(day, hour) })
+    and can_be_made(day, made, out.filter(team => team.job != row.job), to_come[1..])
+}
+
+fn is_calm_hour(day: Day, hour: Int) -> Bool {
+  day.sea.forecast[hour] is some(height) and height <= day.sea.limit
+}
+
 fn check_jobs(day: Day, rows: [Row], left: [List<Text>]) {
   for id, job in day.jobs {
     calls = rows.filter(row => row.job == job.name)
@@ -263,8 +315,8 @@ fn check_minute(day: Day, rows: [Row], history: [Row], spells: [Spell], name: Te
   expect listed.map(spell => spell.place) == [place]
 }
 
-fn printed_plan(day: Day) -> Text {
-  report.text(planner.plan_day(day_file.parse(file_for(day)), 20))
+fn printed_plan(day: Day, rounds: Size = 20) -> Text {
+  report.text(planner.plan_day(day_file.parse(file_for(day)), rounds))
 }
 
 fn check_printed_plan(planned: Day) {
@@ -276,6 +328,7 @@ fn check_printed_plan(planned: Day) {
   check_legs(planned, rows)
   check_transfers(planned, rows)
   check_waits(planned, rows)
+  check_pickups_are_prompt(planned, rows)
   spells = read_spells(printed)
   passengers = rows[rows.size - 1].who
   expect spells.all(spell => passengers.has(spell.name))
@@ -296,6 +349,19 @@ test "so is one that starts at sea" (seed: u32) {
   set_time_limit(120s)
   at_sea = random_day_at_sea(seed, seed % 5, 8)
   if refusal.find(at_sea) is none { check_printed_plan(at_sea) }
+}
+
+test "no team that has finished is kept waiting, on a day of any size, at any rounds" (seed: u32) {
+  set_time_limit(120s)
+  var rng = random.new(seed)
+  drawn = match rng.below(2) {
+    0 => random_day(seed, rng.between(2, 30), rng.between(2, 12))
+    else => random_day_at_sea(seed, rng.between(1, 15), rng.between(0, 6))
+  }
+
+  printed = printed_plan(drawn, rng.between(0, 5)) catch refusal.Cause(_) { return }
+  rows = read_rows(drawn, printed)
+  if not rows.is_empty() { check_pickups_are_prompt(drawn, rows) }
 }
 
 // Half of these start at sea.
