@@ -21,6 +21,8 @@
    exact, and no job is cut short if all that are out could safely finish.
 9. The mooring changes only where the boat waits. Jobs, teams, transfer times, the departure and the
    return are just what they'd be if it were a turbine with no jobs.
+10. On any day, and at any `--rounds`, no pickup could be moved before an earlier stop, with its job
+    finished, and with no other transfer nor the return made later.
 
 ## Other rules
 - No team stays on a turbine through a rough spell, even if its drop-off and pickup are both calm.
@@ -43,6 +45,7 @@
 - A job is done in one stay. Several teams may be on one turbine at once. Jobs may be done in any order.
 - Of two plans with the same total priority, the better has more person-minutes of work, then an
   earlier return, then fewer passengers, then fewer different teams, and then less sailing.
+  Rule 10 comes before less sailing. It doesn't ask for a move that would take work from another team.
 - The same file and `--rounds` always give the same plan.
 - Names and skills are compared without regard to case, outer spaces or invisible characters, and any
   run of spaces of any kind counts as one. None may be listed twice, but two jobs may share a name if

@@ -22,7 +22,9 @@ Arrive  Transfer  Leave  Place    Waves   Aboard  Action    Job              Who
 ```
 
 [examples/plan.txt](examples/plan.txt) has the rest. The boat waits at a turbine from *Arrive* until
-the *Transfer* begins. *Aboard* counts the technicians on the boat after that line's action.
+the *Transfer* begins. *Aboard* counts the technicians on the boat after that line's action. A team
+that has finished is never left waiting if the boat could fetch it before an earlier stop without
+making anything else later, even if that means more sailing.
 
 The file may be `-`, for standard input. `--rounds N` sets how long to search (3000 by default). The
 time depends most on how many jobs fit in the day: a few seconds if 20 of 60 do, and half a minute if
@@ -143,6 +145,8 @@ who is out, but missing from `so_far`, counts as ashore and isn't fetched.
   lines. A test writes random days as files, and follows their printed plans minute by minute.
 - That each wait is at the mooring whenever it can be, for as long as it can be, and that no trip is
   made for less than `min_stay_minutes`.
+- That no team that has finished is kept waiting. A test tries every pickup of random days' printed
+  plans at every earlier point.
 - That the search's plan passes the check, and that the check refuses no good plan.
 - That no job is cut short if all that are out could finish, that the greatest priority of them is
   finished, and that a team that's cut short works as long as it can. Tests try every order of up to six

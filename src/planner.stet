@@ -32,9 +32,18 @@ fn search(day: Day, rounds: Size) -> Route {
   var rng = random.new(0)
   jobs = possible_jobs(day)
   var best = fetching.first_route(day)
-  fill(day, edit best, jobs, least_skilled_first(day), edit rng)
-  if jobs.is_empty() { return best }
+  if not jobs.is_empty() { add_jobs(day, edit best, jobs, rounds, edit rng) }
 
+  // A team that's fetched sooner may be free for another job.
+  while best.hasten_pickups(day) {
+    fill(day, edit best, jobs, least_skilled_first(day), edit rng)
+  }
+
+  best
+}
+
+fn add_jobs(day: Day, edit best: Route, jobs: [JobId], rounds: Size, edit rng: Rng) {
+  fill(day, edit best, jobs, least_skilled_first(day), edit rng)
   var current = copy best
   for _ in 0..rounds {
     changed = shaken(day, current, jobs, edit rng)
@@ -46,7 +55,6 @@ fn search(day: Day, rounds: Size) -> Route {
   // A round offers room to only some of the jobs, so this offers it to them all.
   fill(day, edit best, jobs, least_skilled_first(day), edit rng)
   if day.so_far is none { seat_specialists(day, edit best, jobs, edit rng) }
-  best
 }
 
 // The new jobs that could be done if there were no others. The highest priority comes first, and

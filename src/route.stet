@@ -3,6 +3,8 @@ import ./clock { Minute }
 import ./day { Day, JobId, PersonId }
 import ./plan { Action, Plan, Stop }
 
+part prompt_pickups
+
 pub data Call { action: Action, job: JobId, starts: Minute = 0 }
 
 // What an order of calls costs. Less is better, and each field outranks all that follow it.
@@ -24,10 +26,7 @@ pub Timing is Ordered
 pub fn schedule(day: Day, edit calls: [Call]) -> Timing? {
   so_far = day.so_far else return set_earliest_times(day, edit calls, 0)
   if not set_latest_times(day, edit calls, so_far.now) { return none }
-  for edit call in calls {
-    if so_far.out.get(call.job) is some(out) { call.starts = min(call.starts, out.ready_at) }
-  }
-
+  fetch_when_ready(day, edit calls)
   var timing = try set_earliest_times(day, edit calls, so_far.out.size)
   for call in calls {
     timing.lateness += call.starts
@@ -38,6 +37,13 @@ pub fn schedule(day: Day, edit calls: [Call]) -> Timing? {
   }
 
   timing
+}
+
+// Brings forward each fetch whose time is after its team is ready.
+fn fetch_when_ready(day: Day, edit calls: [Call]) {
+  for edit call in calls {
+    if day.team_out(call.job) is some(out) { call.starts = min(call.starts, out.ready_at) }
+  }
 }
 
 // A fetch is made no earlier than the time that it already has.

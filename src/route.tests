@@ -134,3 +134,32 @@ test "an order is timed whenever it fits, and nobody who's cut short could have 
     }
   }
 }
+
+test "a pickup is moved up just if no other call is then later" {
+  // Ann finishes at 08:40, and is fetched last.
+  var waiting = calm_day([job(30, 60), job(35, 60)])
+  var made = route_with(waiting, 1, 1)
+  expect times(made) == "07:30 07:45 08:55 09:10"
+  expect made.hasten_pickups(waiting) and times(made) == "07:30 07:45 08:40 08:55"
+  expect not made.hasten_pickups(waiting)
+
+  waiting.jobs[1].minutes = 59
+  made = route_with(waiting, 1, 1)
+  expect not made.hasten_pickups(waiting) and times(made) == "07:30 07:45 08:54 09:09"
+}
+
+test "a move may let a job be done before a rough spell" {
+  // There's no room for Ann's pickup before Cai's drop-off at 10:15, unless Ann starts earlier.
+  var rough = calm_day([job(30, 60), job(35, 60)])
+  rough.sea.forecast[9] = 2
+  var made = route_with(rough, 1, 1)
+  expect times(made) == "10:00 10:15 11:25 11:40"
+  expect made.hasten_pickups(rough) and times(made) == "07:30 08:40 10:00 11:10"
+}
+
+test "a team that's cut short gets the time that a move frees" {
+  late = two_out("14:00", "11:20")
+  var made = fetched(late)
+  expect times(made) == "11:35 11:50"
+  expect made.hasten_pickups(late) and times(made) == "11:20 11:50"
+}

@@ -39,10 +39,9 @@ expect_equal "pickups" "$(grep -c ' pick up ' plan)" "$dropped"
 expect_equal "jobs left" "$(grep -c '^J[0-9]' plan)" "$((1000 - dropped))"
 "$PROGRAM" - --rounds 100 < backlog.json | cmp - plan
 
-# The most stops that a day can have is one in each of its 1440 minutes. The search doesn't
-# promise the best plan, and here it leaves the boat waiting for six of them.
+# The most stops that a day can have is one in each of its 1440 minutes.
 day 2000 200 200 1 3 0 | "$PROGRAM" - --rounds 10 > plan
-expect_equal "stops" "$(grep -c -e ' drop off ' -e ' pick up ' plan)" 1434
+expect_equal "stops" "$(grep -c -e ' drop off ' -e ' pick up ' plan)" 1440
 
 # at_sea TEAMS [MINUTES_APART]
 # Takes up a day from standard input at midnight, with person N out on job N until minute N, or with
