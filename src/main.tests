@@ -1,6 +1,8 @@
 // These tests run the real main on a simulated machine.
 import server/scenarios { CommandResult, run_command, start_command }
-import ./samples { calm_day, file_for, job }
+import ./day { Count, Day, Job, Site, SoFar }
+import ./sailing { Position }
+import ./samples { calm_day, file_for, job, resumed, technician }
 
 const example: Str = embed "../examples/day.json"
 const example_plan: Str = embed "../examples/plan.txt"
@@ -739,5 +741,86 @@ test "a team that has finished is fetched at once, though that means more sailin
   with_tool(() => {
     expect replanned_with_one_finished("null") == CommandResult { stdout: with_no_mooring }
     expect replanned_with_one_finished(buoy(30)) == CommandResult { stdout }
+  })
+}
+
+// The next two days have a farm of their own, and four technicians. Each job is given as its name,
+// its minutes and its skills, and needs two people at the turbine in the same place of the list.
+fn small_day(turbines: [(Int, Int)], jobs: [(Str, Count, Str)]) -> Day {
+  var small =
+    calm_day(jobs.map(((name, minutes, skills)) => Job { ..job(0, minutes, 2, skills), name }))
+  for at, (east, north) in turbines {
+    small.jobs[at].turbine = Site { name: "T{at + 1}", position: Position { east, north } }
+  }
+
+  small.harbour.name = "H"
+  small.boat.speed = 20
+  small.return_minutes = 30
+  small.technicians = [
+    technician("Ann", "gearbox"),
+    technician("Bo", "hydraulics"),
+    technician("Cai"),
+    technician("Dee"),
+  ]
+  small
+}
+
+test "three jobs that only just fit are all done" with scenarios {
+  var tight = small_day(
+    [(22_000, 5000), (15_000, 6000), (15_000, 2000)],
+    [("A", 240, "gearbox hydraulics"), ("B", 180, ""), ("C", 150, "")],
+  )
+  tight.boat.seats = 6
+  tight.leave_after = samples.at("07:18")
+  for hour in 14..24 { tight.sea.forecast[hour] = none }
+  with_tool(() => {
+    printed = run_command(each("-", "- --rounds 0"), input: file_for(tight)).stdout
+    expect printed.cut_text("\nWHO IS WHERE").0 == """
+      Jobs planned: 3 of 3. Technicians sailing: 4 of 4.
+
+      TIMETABLE
+      Arrive  Transfer  Leave  Place  Waves   Aboard  Action    Job  Who
+      -       -         07:18  H      -       4       board     -    Ann, Bo, Cai, Dee
+      07:43   07:43     07:53  T3     1.00 m  2       drop off  C    Cai, Dee
+      08:06   08:06     08:16  T1     1.00 m  0       drop off  A    Ann, Bo
+      08:29   10:23     10:33  T3     1.00 m  2       pick up   C    Cai, Dee
+      10:40   10:40     10:50  T2     1.00 m  0       drop off  B    Cai, Dee
+      11:02   12:16     12:26  T1     1.00 m  2       pick up   A    Ann, Bo
+      12:38   13:50     14:00  T2     1.00 m  4       pick up   B    Cai, Dee
+      14:27   -         -      H      -       0       land      -    Ann, Bo, Cai, Dee
+
+      """
+  })
+}
+
+test "a team is cut short no sooner than the new jobs need" with scenarios {
+  var rough = small_day(
+    [(20_000, 1500), (24_500, 2000), (21_500, 2000), (23_000, 2500)],
+    [("A", 360, ""), ("B", 90, ""), ("C", 120, ""), ("D", 30, "")],
+  )
+  for edit one in rough.technicians { one.skills = [] }
+  rough.boat.seats = 4
+  rough.back_by = samples.at("19:00")
+  for hour in 13..24 { rough.sea.forecast[hour] = 2 }
+  rough = resumed(rough, "10:00", 0, [], [(0, [0, 2], "14:00"), (1, [1, 3], "10:10")])
+  rough.so_far = SoFar { ..rough.so_far else panic("it's at sea"), boat_at: rough.jobs[0].turbine }
+  with_tool(() => {
+    printed = run_command(each("-", "- --rounds 0"), input: file_for(rough)).stdout
+    expect printed.ends_with("LEFT FOR ANOTHER DAY\nA  T1  cut short with 126 min left\n")
+    expect printed.cut_text("\nWHO IS WHERE").0 == """
+      Jobs planned: 3 of 4. Technicians sailing: 4 of 4.
+
+      TIMETABLE
+      Arrive  Transfer  Leave  Place  Waves   Aboard  Action    Job  Who
+      -       -         10:00  T1     -       0       resume    -    -
+      10:08   10:10     10:20  T2     1.00 m  2       pick up   B    Bo, Dee
+      10:25   10:25     10:35  T3     1.00 m  0       drop off  C    Bo, Dee
+      10:38   11:54     12:04  T1     1.00 m  2       pick up   A    Ann, Cai
+      12:10   12:10     12:20  T4     1.00 m  0       drop off  D    Ann, Cai
+      12:23   12:35     12:45  T3     1.00 m  2       pick up   C    Bo, Dee
+      12:48   12:50     13:00  T4     1.00 m  4       pick up   D    Ann, Cai
+      13:38   -         -      H      -       0       land      -    Ann, Bo, Cai, Dee
+
+      """
   })
 }
