@@ -23,6 +23,8 @@
    return are just what they'd be if it were a turbine with no jobs.
 10. On any day, and at any `--rounds`, no pickup could be moved before an earlier stop, with its job
     finished, and with no other transfer nor the return made later.
+11. With up to four jobs that aren't already done, and up to eight technicians, and at any `--rounds`,
+    no safe plan has more priority, or as much and more person-minutes, by the order below.
 
 ## Other rules
 - No team stays on a turbine through a rough spell, even if its drop-off and pickup are both calm.

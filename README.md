@@ -48,7 +48,11 @@ is required.
 | `jobs` | Each has a `name`, a `turbine`, the `minutes` of work, how many `people`, the `skills` that they need between them, and a `priority`, which is 1 if it's left out |
 
 The search aims for the greatest total priority, so a job of priority 5 is worth five ordinary ones.
-It finds a good plan, though not always the best. [NOTES.md](NOTES.md) has the finer rules.
+[NOTES.md](NOTES.md) has the finer rules.
+
+**A small day gets the best plan there is,** for priority and then for person-minutes of work, at any
+`--rounds`. The limit is four jobs that aren't already done, and eight technicians in the file. A
+larger day gets a good plan, though not always the best.
 
 ## Waiting at the mooring
 If the farm has a buoy where the boat can lie with its engines off, add `mooring`, with all of these fields:
@@ -81,8 +85,9 @@ All of its fields are required.
 The timetable then begins with `resume`. The passengers are those aboard or out, and nobody joins
 them. The other jobs are new, and are planned in full or not at all. A team that's out is fetched
 before `ready_at` only if they can't all finish safely. It then works as long as it can, unless
-fetching it sooner gets a new job done, and its job is left as `cut short with 70 min left`. Finishing
-the greatest priority of the jobs that are out comes before any new job.
+fetching it sooner gets a new job done, and its job is left as `cut short with 70 min left`. Beyond the
+limit for a small day, another order of the new jobs may have let it work longer. Finishing the
+greatest priority of the jobs that are out comes before any new job.
 
 If the rules can't be kept, no plan is printed. The error says `no safe plan`, names each team that's
 out and its turbine, and gives the first of these causes that applies:
@@ -151,7 +156,8 @@ who is out, but missing from `so_far`, counts as ashore and isn't fetched.
 - That no job is cut short if all that are out could finish, that the greatest priority of them is
   finished, and that a team that's cut short works as long as it can. Tests try every order of up to six
   teams, and days on which 12 can only just finish.
-- How good the plans are. Even on a day of three jobs, one that would fit may be left. Tests compare the
-  total priority with an exhaustive search's on some days of four jobs, and on small days at sea. Others
-  cover finding a team on a long roster, finding seats for specialists, and each step of the order in
-  NOTES.md for plans of equal priority.
+- That a small day gets the best plan. Tests compare its priority and person-minutes with those of every
+  order and every team, on tight days from the harbour and from sea.
+- How good the plans of larger days are. A job that would fit may be left. Tests cover finding a team on
+  a long roster, finding seats for specialists, and each step of the order in NOTES.md for plans of
+  equal priority.

@@ -94,6 +94,11 @@ pub fn Day.jobs_out(self) -> List<JobId> { @so_far?.out.keys() else [] }
 pub fn Day.is_done(self, job: JobId) -> Bool { @so_far is some(so_far) and so_far.done.has(job) }
 pub fn Day.is_new(self, job: JobId) -> Bool { @team_out(job) is none and not @is_done(job) }
 
+// The jobs that are new or out.
+pub fn Day.jobs_to_do(self) -> List<JobId> {
+  List.filled_by(@jobs.size, job => JobId(job)).filter(job => not @is_done(job))
+}
+
 // Whether this person is on a turbine when the plan begins.
 pub fn Day.starts_out(self, person: PersonId) -> Bool {
   @so_far is some(so_far) and so_far.out.any((_, out) => out.team.has(person))

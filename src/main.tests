@@ -35,8 +35,11 @@ test "lower limits in the file change the plan" with scenarios {
 }
 
 test "--rounds sets how long to search" with scenarios {
-  // The first plan has the job that needs everyone, and only a search finds the other two.
-  crowded = file_for(calm_day([job(10, 150, 3), job(11, 500, 2), job(12, 510)]))
+  // The first plan has the job that needs everyone, and only a search finds the other two. With
+  // nine technicians, the day isn't small enough to try every plan.
+  var larger = calm_day([job(10, 150, 3), job(11, 500, 2), job(12, 510)])
+  larger.technicians = List.filled_by(9, id => technician("P{id}"))
+  crowded = file_for(larger)
   with_tool(() => {
     expect run_command("- --rounds 0", input: crowded).stdout.starts_with("Jobs planned: 1 of 3.")
     expect run_command("-", input: crowded).stdout.starts_with("Jobs planned: 2 of 3.")

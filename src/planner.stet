@@ -1,5 +1,6 @@
 // Searches for a good plan: it fills the day greedily, and then over and over takes some jobs out
-// and fills the room again. The seed is fixed, so the same day always gives the same plan.
+// and fills the room again. The seed is fixed, so the same day always gives the same plan. On a
+// small day, it also tries every plan there is.
 import random { Rng }
 import ./day { Day, JobId, PersonId }
 import ./fetching
@@ -8,6 +9,7 @@ import ./layovers
 import ./obstacles
 import ./refusal { Cause }
 import ./route { Route }
+import ./small_days
 import ./timetable { Timetable }
 
 pub const default_rounds = 3000
@@ -25,7 +27,16 @@ pub fn plan_day(day: Day, rounds: Size) -> Timetable {
   claim if succeeds { result.day == day }
   claim if fails Cause and day.jobs_out().size <= 12 { refusal.find(day) is not none }
 
-  timetable.approve(day, layovers.add(day, search(day, rounds).to_plan(day)))
+  var best = search(day, rounds)
+  if small_days.is_small(day) { try_every_route(day, edit best) }
+  timetable.approve(day, layovers.add(day, best.to_plan(day)))
+}
+
+fn try_every_route(day: Day, edit best: Route) {
+  for rival in small_days.every_route(day) {
+    // One that keeps a team waiting is passed over, since the one without that wait is listed too.
+    if score(day, rival) > score(day, best) and not rival.keeps_a_team_waiting(day) { best = rival }
+  }
 }
 
 fn search(day: Day, rounds: Size) -> Route {

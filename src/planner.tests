@@ -6,19 +6,29 @@ import ./samples {
   at, calm_day, job, minutes_between, random_day, random_day_at_sea, resumed, technician,
 }
 
+// What the search finds by itself, which is all that a larger day gets.
+fn searched(day: Day, rounds: Size) -> plan.Plan {
+  timetable.approve(day, search(day, rounds).to_plan(day)).plan
+}
+
+// A test of a small day holds both for that, and for trying every route after no search at all.
+fn planned(day: Day, rounds: Size) -> plan.Plan {
+  if each(true, false) { searched(day, rounds) } else { plan_day(day, 0).plan }
+}
+
 test "a job that needs everyone gives way to two that fit together, unless it matters more" {
   var crowded = calm_day([job(10, 150, 3), job(10, 500, 2), job(12, 510)])
-  expect plan_day(crowded, 0).plan.jobs_left == [1, 2]
-  expect plan_day(crowded, 100).plan.jobs_left == [0]
+  expect searched(crowded, 0).jobs_left == [1, 2]
+  expect planned(crowded, 100).jobs_left == [0]
   crowded.jobs[0].priority = 3
-  expect plan_day(crowded, 100).plan.jobs_left == [1, 2]
+  expect planned(crowded, 100).jobs_left == [1, 2]
 }
 
 test "the only seat goes to whoever can do the most jobs" {
   var small = calm_day([job(10, 60, skills: "wiring"), job(10, 60, skills: "gears")])
   small.technicians.push(technician("Dee", "wiring gears"))
   small.boat.seats = 1
-  expect plan_day(small, 100).plan.passengers == [3]
+  expect planned(small, 100).passengers == [3]
 }
 
 test "a specialist sails in place of someone whose jobs they can do too" {
@@ -55,26 +65,26 @@ test "stand-ins break no rule, and cost no job" (seed: u32) {
   jobs = possible_jobs(cramped)
   var made = Route.empty(cramped)
   fill(cramped, edit made, jobs, least_skilled_first(cramped), edit rng)
-  planned = made.teams.keys()
+  before = made.teams.keys()
 
   seat_specialists(cramped, edit made, jobs, edit rng)
-  expect planned.all(id => made.teams.has(id))
+  expect before.all(id => made.teams.has(id))
   _ = timetable.approve(cramped, made.to_plan(cramped))
 }
 
 // The next tests follow the order in NOTES.md for plans of equal priority. In each, the better plan
 // is the worse one by the measure that comes next.
 test "more person-minutes of work count before an earlier return" {
-  expect plan_day(calm_day([job(10, 400, 2), job(10, 500, 2)]), 100).plan.jobs_left == [0]
+  expect planned(calm_day([job(10, 400, 2), job(10, 500, 2)]), 100).jobs_left == [0]
 
   // Neither the minutes alone nor the people alone decide.
-  expect plan_day(calm_day([job(10, 500, 1), job(10, 300, 3)]), 100).plan.jobs_left == [0]
-  expect plan_day(calm_day([job(10, 300, 3), job(10, 500, 2)]), 100).plan.jobs_left == [0]
+  expect planned(calm_day([job(10, 500, 1), job(10, 300, 3)]), 100).jobs_left == [0]
+  expect planned(calm_day([job(10, 300, 3), job(10, 500, 2)]), 100).jobs_left == [0]
 }
 
 test "an earlier return counts before fewer passengers" {
   // One person could do both in turn, and be back at 14:40.
-  found = plan_day(calm_day([job(10, 200), job(10, 200)]), 100).plan
+  found = planned(calm_day([job(10, 200), job(10, 200)]), 100)
   expect found.passengers.size == 2 and found.returns == at("11:10")
 }
 
@@ -84,7 +94,7 @@ fn spread_out(skills: [Str; 3], people: [Count; 3]) -> Day {
 }
 
 fn teams_by_job(day: Day) -> List<List<PersonId>> {
-  stops = plan_day(day, 100).plan.stops.filter(stop => stop.action is :drop_off)
+  stops = planned(day, 100).stops.filter(stop => stop.action is :drop_off)
   stops.sorted_by(stop => stop.job).map(stop => stop.team)
 }
 
@@ -179,11 +189,11 @@ test "a job that's out is finished, whatever new job that costs" {
   rough.sea.forecast[12] = 2
   rough.back_by = at("13:00")
   rough.jobs[1].priority = 100
-  expect plan_day(resumed(rough, "09:00", 30, [], [(0, [0], "09:50")]), 100).plan.jobs_left == []
-  expect plan_day(resumed(rough, "09:00", 30, [], [(0, [0], "09:51")]), 100).plan.jobs_left == [1]
+  expect planned(resumed(rough, "09:00", 30, [], [(0, [0], "09:50")]), 100).jobs_left == []
+  expect planned(resumed(rough, "09:00", 30, [], [(0, [0], "09:51")]), 100).jobs_left == [1]
 
   // If it can't be finished anyway, its team is fetched just in time for the new one.
-  found = plan_day(resumed(rough, "09:00", 30, [], [(0, [0], "11:51")]), 100).plan
+  found = planned(resumed(rough, "09:00", 30, [], [(0, [0], "11:51")]), 100)
   expect found.jobs_left == [0] and found.stops[0].starts == at("09:50")
 }
 
@@ -193,8 +203,8 @@ test "a team is fetched out of turn, if that gets a new job done" {
   rough.sea.forecast[12] = 2
   rough.back_by = at("13:00")
   at_sea = resumed(rough, "09:00", 35, [], [(0, [0], "09:00"), (1, [1], "09:00")])
-  expect plan_day(at_sea, 0).plan.stops.map(stop => stop.job) == [1, 0]
-  expect plan_day(at_sea, 100).plan.stops.map(stop => stop.job) == [0, 2, 1, 2]
+  expect searched(at_sea, 0).stops.map(stop => stop.job) == [1, 0]
+  expect planned(at_sea, 100).stops.map(stop => stop.job) == [0, 2, 1, 2]
 }
 
 test "a team that can't finish is fetched early, if two new jobs then fit" {
@@ -203,12 +213,12 @@ test "a team that can't finish is fetched early, if two new jobs then fit" {
   rough.sea.forecast[12] = 2
   rough.back_by = at("13:00")
   at_sea = resumed(rough, "09:00", 30, [1], [(0, [0], "14:00")])
-  expect plan_day(at_sea, 0).plan.jobs_left == [0, 2]
-  expect plan_day(at_sea, 300).plan.jobs_left == [0]
+  expect searched(at_sea, 0).jobs_left == [0, 2]
+  expect planned(at_sea, 300).jobs_left == [0]
 }
 
 test "nobody joins at sea, even if there are seats to spare" {
-  found = plan_day(resumed(calm_day([job(30, 60), job(30, 60)]), "09:00", 30, [2], []), 100).plan
+  found = planned(resumed(calm_day([job(30, 60), job(30, 60)]), "09:00", 30, [2], []), 100)
   expect found.passengers == [2] and found.jobs_left == []
 }
 
@@ -222,10 +232,10 @@ test "new jobs break no rule at sea, and cost nothing of the jobs that are out" 
 }
 
 // The search doesn't promise the best plan, so these days are fixed.
-test "on small days, no plan is better" {
+test "on small days, no plan is better than the search's" {
   set_time_limit(120s)
   small = random_day(each(0..150), 4, 3)
-  found = plan_day(small, 300).plan
+  found = searched(small, 300)
   expect priorities(small, found)
     == best_priority(small, Model { now: small.leave_after, place: small.harbour.position })
 }
@@ -235,7 +245,7 @@ test "nor is any on small days at sea, and there's no plan just if the model fin
   seed = each(0..300)
   small = random_day_at_sea(seed, seed % 4, 2)
   best = best_priority(small, model_at_sea(small))
-  found = plan_day(small, 300).plan catch Cause(_) {
+  found = searched(small, 300) catch Cause(_) {
     expect best is none
     return
   }

@@ -4,12 +4,15 @@
 // later job. All that it can cost is sailing.
 part of route
 
+pub fn Route.keeps_a_team_waiting(self, day: Day) -> Bool {
+  any at in 0..@calls.size { with_earlier_pickup(day, @calls, at) is not none }
+}
+
 // Makes each such move that it finds, and returns whether there was any. One move can make room for
 // another, so no team is kept waiting only once this has returned false.
 pub fn Route.hasten_pickups(edit self, day: Day) -> Bool {
   var has_moved = false
   for at in 0..@calls.size {
-    if @calls[at].action is :drop_off { continue }
     @calls = with_earlier_pickup(day, @calls, at) else continue
 
     // A team that's cut short may now have longer to work.
@@ -20,8 +23,9 @@ pub fn Route.hasten_pickups(edit self, day: Day) -> Bool {
   has_moved
 }
 
-// Returns the calls with this pickup at the first earlier point where it delays none of them.
+// If the call at `from` is a pickup, moves it to the first earlier point where it delays nothing.
 fn with_earlier_pickup(day: Day, calls: [Call], from: Size) -> List<Call>? {
+  if calls[from].action is :drop_off { return none }
   job = calls[from].job
   after_drop_off = calls[..from].find_last_where(call => call.job == job).map(at => at + 1) else 0
   ready = day.team_out(job)?.ready_at else work_ends(day, calls[..from], job)

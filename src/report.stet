@@ -44,7 +44,7 @@ pub fn no_safe_plan(day: Day, cause: Cause) -> Text {
 }
 
 fn summary(day: Day, plan: Plan) -> Text {
-  to_do = day.jobs.size - (day.so_far?.done.size else 0)
+  to_do = day.jobs_to_do().size
   "Jobs planned: {to_do - plan.jobs_left.size} of {to_do}. Technicians sailing: {plan.passengers.size} of {day.technicians.size}.\n"
 }
 

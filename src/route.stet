@@ -168,9 +168,13 @@ pub fn Route.empty(day: Day) -> Route {
 
 // Fetches the teams that are out, in this order of their jobs, and does nothing else.
 pub fn Route.fetching(day: Day, order: [JobId]) -> Route? {
-  var calls = order.map(job => Call { action: :pick_up, job })
-  timing = try schedule(day, edit calls)
   teams = Map.of(order, job => (job, day.team_out(job)?.team else panic("its team is out")))
+  Route.of(day, order.map(job => Call { action: :pick_up, job }), teams)
+}
+
+// Returns none if the calls don't fit in the day.
+pub fn Route.of(day: Day, take calls: List<Call>, teams: Map<JobId, List<PersonId>>) -> Route? {
+  timing = try schedule(day, edit calls)
   Route { calls, teams, timing }
 }
 
