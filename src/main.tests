@@ -827,3 +827,57 @@ test "a team is cut short no sooner than the new jobs need" with scenarios {
       """
   })
 }
+
+// The next tests leave hours out of the forecast.
+test "a missing hour still cuts teams short, and is named" with scenarios {
+  waves = `"10:00": 1, "11:00": 1, "13:00": 1, "14:00": 1, "15:00": 1, "16:00": 1, "17:00": 1`
+  so_far = """
+    "now": "10:30", "boat_at": "B3", "aboard": ["Dee", "Fay"],
+    "out": [
+      \{"job": "Converter fault", "turbine": "A1", "team": ["Ann", "Bo"], "ready_at": "12:20"},
+      \{"job": "Gearbox oil", "turbine": "A2", "team": ["Cai", "Eli"], "ready_at": "14:00"}
+    ],
+    "done": [\{"job": "Yaw sensor", "turbine": "B3"}]
+    """
+  with_tool(() => {
+    printed = replanned(waves, [converter_fault, gearbox_oil, yaw_sensor], so_far).stdout
+    expect printed.cut_text("\nWHO IS WHERE").0 == """
+      Jobs planned: 0 of 2. Technicians sailing: 6 of 7.
+      No forecast for 12:00-13:00, so that counts as too rough.
+
+      TIMETABLE
+      Arrive  Transfer  Leave  Place    Waves   Aboard  Action   Job              Who
+      -       -         10:30  B3       -       2       resume   -                Dee, Fay
+      10:35   11:37     11:47  A2       1.00 m  4       pick up  Gearbox oil      Cai, Eli
+      11:50   11:50     12:00  A1       1.00 m  6       pick up  Converter fault  Ann, Bo
+      12:41   -         -      Harbour  -       0       land     -                Ann, Bo, Cai, Dee, Eli, Fay
+
+      """
+  })
+}
+
+test "a forecast in three-hour steps has each gap named that's in the boat's day" with scenarios {
+  waves =
+    `"00:00": 1, "03:00": 1, "06:00": 1, "09:00": 1, "12:00": 1, "15:00": 1, "18:00": 1, "21:00": 1`
+  stdout = """
+    Jobs planned: 0 of 1. Technicians sailing: 0 of 2.
+    No forecast for 07:00-09:00, so that counts as too rough.
+    No forecast for 10:00-12:00, so that counts as too rough.
+    No forecast for 13:00-15:00, so that counts as too rough.
+    No forecast for 16:00-18:00, so that counts as too rough.
+
+    TIMETABLE
+    The boat stays in the harbour.
+
+    WHO IS WHERE
+    Ann  all day  ashore
+    Bo   all day  ashore
+
+    LEFT FOR ANOTHER DAY
+    Converter fault  A1  no calm spell is long enough
+
+    """
+  with_tool(() => {
+    expect moored(waves, 2, [converter_fault], "null") == CommandResult { stdout }
+  })
+}
