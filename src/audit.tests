@@ -1,6 +1,7 @@
 // Follows a printed plan minute by minute, as a coordinator would, and checks it against the spec.
 // It uses none of the program's rules, so it also covers them, the reading and the printing.
 import random
+import ./clock
 import ./day { Day, Site, TeamOut }
 import ./day_file
 import ./planner
@@ -292,6 +293,23 @@ fn check_totals(day: Day, rows: [Row], printed: Str) {
   expect printed.contains(". Technicians sailing: {working.size} of {day.technicians.size}.\n")
 }
 
+// After the first line comes one for each stretch between two hours of the forecast, unless the
+// boat may be out in none of its minutes.
+fn check_missing_hours(day: Day, printed: Str) {
+  given = List.filled_by(24, hour => hour).filter(hour => day.sea.forecast[hour] is not none)
+  began = day.so_far?.now else day.leave_after
+  var expected = List<Text>()
+  for at in 1..given.size {
+    (from, to) = (given[at - 1] + 1, given[at])
+    if any minute in began..day.back_by { from <= minute / 60 < to } {
+      hours = "{from.zero_pad(2)}:00-{to.zero_pad(2)}:00"
+      expected.push("No forecast for {hours}, so that counts as too rough.")
+    }
+  }
+
+  expect printed.cut_text("\n\nTIMETABLE").0.lines()[1..].map(line => copy line) == expected
+}
+
 fn check_minute(day: Day, rows: [Row], history: [Row], spells: [Spell], name: Text, minute: Int) {
   var place = "aboard"
   if history.last_where(row => row.starts <= minute and row.who.has(name)) is some(row) {
@@ -324,6 +342,7 @@ fn check_printed_plan(planned: Day) {
   rows = read_rows(planned, printed)
   check_jobs(planned, rows, cells_under("LEFT FOR ANOTHER DAY", printed))
   check_totals(planned, rows, printed)
+  check_missing_hours(planned, printed)
   if rows.is_empty() { return }
   check_legs(planned, rows)
   check_transfers(planned, rows)
@@ -362,6 +381,28 @@ test "no team that has finished is kept waiting, on a day of any size, at any ro
   printed = printed_plan(drawn, rng.between(0, 5)) catch refusal.Cause(_) { return }
   rows = read_rows(drawn, printed)
   if not rows.is_empty() { check_pickups_are_prompt(drawn, rows) }
+}
+
+test "just the missing hours that matter are named, whatever the forecast" (seed: u32) {
+  var rng = random.new(seed), patchy = samples.calm_day([])
+  share = rng.float()
+  for edit height in patchy.sea.forecast {
+    height = if rng.chance(share) { none } else if rng.chance(0.5) { 1 } else { 2 }
+  }
+
+  // These are on the hour, or a minute to either side.
+  times =
+    List.filled_by(3, _ => (60 * rng.between(0, 24) + rng.between(-1, 1)).clamp(0, 1440)).sorted()
+  if times[0] == times[2] { return }
+  patchy = Day { ..patchy, leave_after: times[0], back_by: times[2] }
+  check_missing_hours(patchy, printed_plan(patchy))
+
+  // At sea, it's `now` that counts, whether it's before `leave_after` or after it.
+  for (now, leave_after) in [(times[0], times[1]), (times[1], times[0])] {
+    if leave_after == patchy.back_by { continue }
+    at_sea = samples.resumed(Day { ..patchy, leave_after }, clock.format(now), 0, [], [])
+    check_missing_hours(at_sea, printed_plan(at_sea))
+  }
 }
 
 // Half of these start at sea.
