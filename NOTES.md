@@ -38,6 +38,9 @@
 - Each of a job's skills needs one member of the team who has it, and anyone may make up the numbers.
 - When not all jobs fit, their `priority` decides.
 - An hour that the forecast leaves out counts as too rough. Waves exactly at the limit are allowed.
+- The report names a run of missing hours, whole, if it lies between two hours that are given, and has a
+  minute from `leave_after` (or `now`) up to `back_by`. One that begins at `back_by` isn't named, and
+  "no safe plan" names none.
 - Distances are rounded up to a whole metre, and each leg up to a whole minute.
 - The boat makes one trip, within one calendar day. Only technicians who have a job leave the harbour.
 - The boat sails in straight lines, with nothing in its way. One forecast covers the whole farm.

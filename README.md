@@ -47,6 +47,11 @@ is required.
 | `technicians` | Each has a `name` and a list of `skills` |
 | `jobs` | Each has a `name`, a `turbine`, the `minutes` of work, how many `people`, the `skills` that they need between them, and a `priority`, which is 1 if it's left out |
 
+An hour that's left out of `waves_m` counts as too rough. If there's a gap in the forecast while the boat
+may be out, the report says so after its first line:
+
+    No forecast for 12:00-13:00, so that counts as too rough.
+
 The search aims for the greatest total priority, so a job of priority 5 is worth five ordinary ones.
 [NOTES.md](NOTES.md) has the finer rules.
 
@@ -146,8 +151,9 @@ who is out, but missing from `so_far`, counts as ashore and isn't fetched.
   rounded up to a whole metre.
 
 **Only tested:**
-- The printed text, including who is where, and the head counts on the `board`, `resume` and `moor`
-  lines. A test writes random days as files, and follows their printed plans minute by minute.
+- The printed text, including who is where, the gaps in the forecast, and the head counts on the
+  `board`, `resume` and `moor` lines. A test writes random days as files, and follows their printed plans
+  minute by minute.
 - That each wait is at the mooring whenever it can be, for as long as it can be, and that no trip is
   made for less than `min_stay_minutes`.
 - That no team that has finished is kept waiting. A test tries every pickup of random days' printed

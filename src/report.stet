@@ -13,7 +13,7 @@ pub fn text(timetable: Timetable) -> Text {
   day = timetable.day
   plan = timetable.plan
   [
-    summary(day, plan),
+    summary(day, plan) + missing_hours(day),
     section("TIMETABLE", timetable_rows(day, plan), "The boat stays in the harbour."),
     section("WHO IS WHERE", whereabouts_rows(day, plan), "There are no technicians."),
     section("LEFT FOR ANOTHER DAY", job_rows(day, plan), "Nothing."),
@@ -46,6 +46,18 @@ pub fn no_safe_plan(day: Day, cause: Cause) -> Text {
 fn summary(day: Day, plan: Plan) -> Text {
   to_do = day.jobs_to_do().size
   "Jobs planned: {to_do - plan.jobs_left.size} of {to_do}. Technicians sailing: {plan.passengers.size} of {day.technicians.size}.\n"
+}
+
+// A line for each gap in the forecast that has a minute when the boat may be out.
+fn missing_hours(day: Day) -> Text {
+  var lines = ""
+  for (from, to) in day.sea.gaps() {
+    if max(from, day.start().1) >= min(to, day.back_by) { continue }
+    hours = "{clock.format(from)}-{clock.format(to)}"
+    lines.add("No forecast for {hours}, so that counts as too rough.\n")
+  }
+
+  lines
 }
 
 fn section(title: Str, rows: [List<Text>], if_empty: Str) -> Text {

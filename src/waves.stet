@@ -91,6 +91,19 @@ pub fn Sea.first_rough_minute(self, from: Minute) -> Minute {
   minute
 }
 
+// Returns when each run of missing hours begins and ends, in order, if it's between two that are
+// given.
+pub fn Sea.gaps(self) -> List<(Minute, Minute)> {
+  var gaps = List<(Minute, Minute)>(), covered_until: Minute? = none
+  for hour, height in @forecast {
+    if height is none { continue }
+    if covered_until is some(from) and from < hour * 60 { gaps.push((from, hour * 60)) }
+    covered_until = (hour + 1) * 60
+  }
+
+  gaps
+}
+
 // Returns the highest waves that are forecast in this time.
 pub fn Sea.highest(self, from: Minute, to: Minute) -> Height? {
   require from < to
