@@ -6,6 +6,7 @@ import ./samples { calm_day, file_for, job, resumed, technician }
 
 const example: Str = embed "../examples/day.json"
 const example_plan: Str = embed "../examples/plan.txt"
+const replan: Str = embed "../examples/replan.json"
 
 fn with_tool(scene: fn()) {
   scenarios.run(main, autostart: false, files: [("day.json", example)], scene)
@@ -879,5 +880,29 @@ test "a forecast in three-hour steps has each gap named that's in the boat's day
     """
   with_tool(() => {
     expect moored(waves, 2, [converter_fault], "null") == CommandResult { stdout }
+  })
+}
+
+test "names that were pasted with direction marks and tabs are read" with scenarios {
+  pasted = replan
+    .replace(`"name": "A2"`, `"name": "\u2066A2\u2069"`)
+    .replace(`["electrical", "high`, `["electrical\u200f", "high`)
+    .replace(`"name": "Dee"`, `"name": "Dee\u200e"`)
+    .replace(`"name": "Gearbox oil"`, `"name": "Gearbox\toil"`)
+    .replace(`["Dee", "Fay"]`, `["Dee", "Fay\t"]`)
+    .replace(`["Ann", "Bo"]`, `["\u202aAnn\u202c", "Bo"]`)
+  with_tool(() => {
+    stdout = run_command("-", input: replan).stdout
+    expect stdout.contains("Gearbox oil     A2  cut short with 70 min left\n")
+    expect run_command("-", input: pasted) == CommandResult { stdout }
+  })
+}
+
+test "a name with a line break is refused, and the error gives its code" with scenarios {
+  with_tool(() => {
+    expect run_command("-", input: example.replace(`"Bo"`, `"Bo\nLee"`)) == CommandResult {
+      exit_code: 2,
+      stderr: "crewboat: technicians[1].name: must be one line of text, but has the character U+000A\n",
+    }
   })
 }
