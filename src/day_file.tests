@@ -82,7 +82,7 @@ test "a name stands for one thing" {
   expect complaint("Bolt check", "Gearbox oil") == "nothing"
   expect complaint(`"diving"`, `"diving", "diving"`)
     == `jobs[6].skills[1]: "diving" is listed twice`
-  expect complaint("Gus", each(" ", `G\nus`, `G\tus`, `G\u001bus`))
+  expect complaint("Gus", each(" ", `\t`, `\u200e`))
     == "technicians[6].name: must be one line of text that isn't blank"
 }
 
@@ -158,26 +158,27 @@ test "a character that can't be seen doesn't make a new name" {
   expect parse(example.replace(`["high voltage"]`, `["high\u00a0voltage"]`)) == parse(example)
 }
 
+// A line break or another control character, apart from the tab.
+fn is_control(c: Char) -> Bool {
+  c is '\u{0}'..='\u{8}' | '\u{a}'..='\u{1f}' | '\u{7f}'..='\u{9f}' | '\u{2028}' | '\u{2029}'
+}
+
 test "every kind of space is a space, and what's invisible is nothing" {
   for code in u32(0)..0x11_0000 {
     c = Char.of(code) else continue
     if not (c.is_space() or unicode.is_default_ignorable(c)) { continue }
+    if is_control(c) { continue }
     looks_like = if c.is_space() { " " } else { "" }
     expect complaint(`"Gus"`, json.quote("{c} {c}")).ends_with("isn't blank")
 
     twins = example
       .replace(`"Ann"`, json.quote("Jo{looks_like}Ann"))
       .replace(`"Gus"`, json.quote("{c}Jo{c}{c}Ann{c}"))
-    if c.is_unsafe_to_print() {
-      expect parse(twins) fails Mistake { field: "technicians[6].name", .. }
-      continue
-    }
-
     expect parse(twins) fails Mistake { field: "technicians[6]", .. }
     expect complaint("Scour survey", "Gearbox {c}oil").ends_with("is listed twice")
     pasted = example
-      .replace(`["high voltage"]`, "[\"high {c}voltage\"]")
-      .replace(`"turbine": "A2"`, "\"turbine\": \"{c}A2\"")
+      .replace(`["high voltage"]`, "[{json.quote("high {c}voltage")}]")
+      .replace(`"turbine": "A2"`, "\"turbine\": {json.quote("{c}A2")}")
     expect parse(pasted) == parse(example)
   }
 }
@@ -300,4 +301,72 @@ test "the mooring's fields are all required" {
   field =
     each(`"name": "Buoy",`, `"east_m": 25000,`, `"north_m": 7000,`, `, "min_stay_minutes": 30`)
   expect complaint_with_mooring(field, "").ends_with(": is needed")
+}
+
+// Writes the file once for each name or skill in it, with `change` made to just that one.
+fn with_each_name_changed(file: Str, change: fn(Str) -> Text) -> List<Text> {
+  pieces = file.split('"').map(piece => copy piece)
+  var files = List<Text>()
+  for at in 1..pieces.size by 2 {
+    if pieces[at + 1].starts_with(":") or clock.parse(pieces[at]) is not none { continue }
+    quoted = json.quote(change(pieces[at]))
+    files.push(pieces[..at].join(`"`) + quoted + pieces[at + 1..].join(`"`))
+  }
+
+  files
+}
+
+// The day, or else the error, which may quote a name.
+fn outcome(file: Str) -> (Day?, Text) {
+  read = parse(file) catch e { return (none, "{e}") }
+  (read, "")
+}
+
+// One of these is right, and each of the others has a mistake that's told by a name.
+fn files_with_names() -> List<Text> {
+  [
+    ("", ""),
+    ("Gus", "Ann"),
+    ("Scour survey", "Gearbox oil"),
+    (`"name": "F9"`, `"name": "F8"`),
+    ("Buoy", "B1"),
+    (`["Dee", "Fay"]`, `["Flo"]`),
+    (`"job": "Yaw sensor"`, `"job": "Pitch sensor"`),
+  ].map(((from, to)) => if from.is_empty() {
+    moored_replan()
+  } else {
+    moored_replan().replace(from, to)
+  })
+}
+
+test "a direction mark in any name or skill changes neither the day nor an error" {
+  set_time_limit(120s)
+  file = files_with_names()[each(0..files_with_names().size)]
+  ranges = unicode.property_ranges("Bidi_Control") else panic("Unicode has that property")
+  for range in ranges.chunks(2) {
+    for code in range[0]..=range[1] {
+      mark = Char.of(u32(code)) else panic("it's a character")
+      marked = with_each_name_changed(file, name => "{mark}{name[..1]}{mark}{name[1..]}{mark}")
+      expect not marked.is_empty() and marked.all(one => outcome(one) == outcome(file))
+    }
+  }
+}
+
+test "a tab in any name or skill is read and quoted as a space" {
+  file = files_with_names()[each(0..files_with_names().size)]
+  expect with_each_name_changed(file, name => "\t{name.replace(" ", "\t")}\t").map(outcome)
+    == with_each_name_changed(file, name => " {name} ").map(outcome)
+}
+
+test "any other control character is refused in any name or skill, by its code" {
+  set_time_limit(120s)
+  for code in u32(0)..0x3000 {
+    c = Char.of(code) else continue
+    if not is_control(c) { continue }
+    ending = ": must be one line of text, but has the character U+{Int(code).hex(4).upper_ascii()}"
+    expect complaint(`"Gus"`, json.quote("{c}")) == "technicians[6].name{ending}"
+    for file in with_each_name_changed(moored_replan(), name => "\u{200e}{name}{c}\u{1}") {
+      expect outcome(file).1.ends_with(ending)
+    }
+  }
 }
