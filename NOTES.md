@@ -55,6 +55,9 @@
 - Names and skills are compared without regard to case, outer spaces or invisible characters, and any
   run of spaces of any kind counts as one. None may be listed twice, but two jobs may share a name if
   they're at different turbines, and the harbour may share a turbine's. A skill is printed in lower case.
+- In a name or a skill, a mark that sets the direction of text is dropped, and a tab becomes a space, in
+  errors too. A line break or another control character is an error that gives its code. JSON itself
+  allows a tab only as `\t`.
 - In the timetable's *Who* column, a name that has a comma or a double quote is put in quotes.
 - A job that can't be done, as when nobody has its skill, is left for another day and isn't an error.
   An unknown turbine or field is an error.

@@ -138,7 +138,8 @@ who is out, but missing from `so_far`, counts as ashore and isn't fetched.
 **Also proved:**
 - The day that's planned has the file's own wave limit, forecast, return time, hours, boat, places,
   technicians, jobs, `mooring` and `so_far` (src/day_file.stet). Decoding the JSON, reading a time such
-  as 07:30, which names count as the same, and which files are accepted are only tested.
+  as 07:30, tidying a pasted name, which names count as the same, and which files are accepted are only
+  tested.
 - Moving the search's waits to the mooring changes no job, team, head count or transfer time, nor the
   departure or the return (src/layovers.stet). That the search itself ignores the mooring is only tested.
 - With up to 12 teams out, the planner only answers "no safe plan" if no plan at all could pass the

@@ -5,6 +5,7 @@ import ./clock { Minute }
 import ./day {
   Boat, Count, Day, Job, JobId, Mooring, PersonId, Site, SoFar, StayMinutes, TeamOut, Technician,
 }
+import ./names { Name, key_of }
 import ./sailing { Coordinate, Knots, Position }
 import ./waves { Height, Sea }
 
@@ -15,20 +16,6 @@ pub data Mistake { field: Text, problem: Text }
 
 Mistake is Shown {
   fn text(self) -> Text { "{@field}: {@problem}" }
-}
-
-type Name = Text where is_name(it), "must be one line of text that isn't blank"
-
-fn is_name(text: Str) -> Bool {
-  not name_key(text).is_empty()
-    and not text.chars.any(c => c.is_unsafe_to_print() or c is '\n' | '\t')
-}
-
-// Two names are the same if they differ only in case, in spacing or in characters that can't be
-// seen, which pasted text often has.
-fn name_key(name: Str) -> Text {
-  visible = Text.from_chars(name.chars.filter(c => not unicode.is_default_ignorable(c)))
-  unicode.name_key(unicode.words(visible).join(" "))
 }
 
 data DayEntry is Json {
@@ -87,14 +74,13 @@ spec fn DayEntry.describes(self, day: Day) -> Bool {
     and match @so_far {
       some(given) => day.so_far is some(so_far)
         and given.describes(so_far, @keys())
-        and (is_listed(@turbines, name_key(given.boat_at), so_far.boat_at)
+        and (is_listed(@turbines, given.boat_at.key(), so_far.boat_at)
           or mooring_named(given.boat_at, day.mooring) == so_far.boat_at)
       none => day.so_far is none
     }
     and (every id, technician in @technicians { technician.describes(day.technicians[id]) })
     and every id, job in @jobs {
-      job.describes(day.jobs[id])
-        and is_listed(@turbines, name_key(job.turbine), day.jobs[id].turbine)
+      job.describes(day.jobs[id]) and is_listed(@turbines, job.turbine.key(), day.jobs[id].turbine)
     }
 }
 
@@ -111,26 +97,26 @@ spec fn is_forecast(heights: Map<Text, Height>, sea: Sea) -> Bool {
 }
 
 spec fn SiteEntry.describes(self, site: Site) -> Bool {
-  site.name == @name and site.position.east == @east_m and site.position.north == @north_m
+  site.name == @name.text and site.position.east == @east_m and site.position.north == @north_m
 }
 
 spec fn MooringEntry.describes(self, mooring: Mooring) -> Bool {
-  mooring.site.name == @name
+  mooring.site.name == @name.text
     and mooring.site.position.east == @east_m
     and mooring.site.position.north == @north_m
     and mooring.min_stay_minutes == @min_stay_minutes
 }
 
-spec fn are_keys(keys: [Text], names: [Text]) -> Bool {
-  keys.size == names.size and every at, name in names { keys[at] == name_key(name) }
+spec fn are_keys(keys: [Text], names: [Name]) -> Bool {
+  keys.size == names.size and every at, name in names { keys[at] == name.key() }
 }
 
 spec fn TechnicianEntry.describes(self, technician: Technician) -> Bool {
-  technician.name == @name and are_keys(technician.skills, @skills)
+  technician.name == @name.text and are_keys(technician.skills, @skills)
 }
 
 spec fn JobEntry.describes(self, job: Job) -> Bool {
-  job.name == @name
+  job.name == @name.text
     and job.minutes == @minutes
     and job.people == @people
     and job.priority == @priority
@@ -138,16 +124,34 @@ spec fn JobEntry.describes(self, job: Job) -> Bool {
 }
 
 spec fn is_listed(turbines: [SiteEntry], key: Str, site: Site) -> Bool {
-  any turbine in turbines { name_key(turbine.name) == key and turbine.describes(site) }
+  any turbine in turbines { turbine.name.key() == key and turbine.describes(site) }
 }
 
 fn decode(source: [u8]) -> DayEntry {
   json.decode_strict<DayEntry>(source) catch e {
     fail Mistake {
       field: if e.path.is_empty() { "the day" } else { e.path },
-      problem: "{e.reason}",
+      problem: problem_with(source, e),
     }
   }
+}
+
+// A control character can't be seen, so this gives its code. The JSON reader can only give a rule.
+fn problem_with(source: [u8], error: json.Error) -> Text {
+  reason = "{error.reason}"
+  if reason != names.rule { return reason }
+  written = string_at(source, error.offset else panic("a value was rejected"))
+  refused = names.refused_char(written) else return reason
+  "must be one line of text, but has the character U+{Int(refused).hex(4).upper_ascii()}"
+}
+
+fn string_at(source: [u8], start: Size) -> Text {
+  for end in start + 1..source.size {
+    if source[end] != '"' { continue }
+    if json.unquote(source[start..end + 1].utf8_lossy()) is some(text) { return text }
+  }
+
+  panic("the JSON reader has read a string here")
 }
 
 pub fn parse(source: [u8]) -> Day {
@@ -191,7 +195,7 @@ pub fn parse(source: [u8]) -> Day {
 }
 
 fn SiteEntry.site(self) -> Site {
-  Site { name: @name, position: Position { east: @east_m, north: @north_m } }
+  Site { name: @name.text, position: Position { east: @east_m, north: @north_m } }
 }
 
 fn parse_time(field: Str, text: Str) -> Minute {
@@ -220,7 +224,7 @@ fn listed_twice(field: Str, index: Int, name: Str) -> Mistake {
 }
 
 // Returns each name's key. No two may be the same.
-fn distinct_keys(field: Str, names: [Text]) -> List<Text> {
+fn distinct_keys(field: Str, names: [Name]) -> List<Text> {
   claim if succeeds { are_keys(result, names) }
 
   var keys = Set<Text>()
@@ -228,7 +232,7 @@ fn distinct_keys(field: Str, names: [Text]) -> List<Text> {
     // A Set keeps its keys in the order that they were added.
     invariant are_keys(keys.keys(), names[..index])
 
-    if not keys.add(name_key(name)) { fail listed_twice(field, index, name) }
+    if not keys.add(name.key()) { fail listed_twice(field, index, name.text) }
   }
 
   keys.keys()
@@ -243,7 +247,7 @@ fn parse_technicians(entries: [TechnicianEntry]) -> List<Technician> {
   var technicians = List<Technician>()
   for index, entry in entries {
     skills = distinct_keys("technicians[{index}].skills", entry.skills)
-    technicians.push(Technician { name: entry.name, skills })
+    technicians.push(Technician { name: entry.name.text, skills })
   }
 
   technicians
@@ -253,13 +257,15 @@ fn parse_technicians(entries: [TechnicianEntry]) -> List<Technician> {
 fn check_jobs_differ(entries: [JobEntry]) {
   var keys = Set<(Text, Text)>()
   for index, entry in entries {
-    if not keys.add((name_key(entry.name), name_key(entry.turbine))) {
+    if not keys.add((entry.name.key(), entry.turbine.key())) {
       fail listed_twice("jobs", index, job_title(entry.name, entry.turbine))
     }
   }
 }
 
-fn job_title(name: Str, turbine: Str) -> Text { "{unicode.trim(name)} at {unicode.trim(turbine)}" }
+fn job_title(name: Name, turbine: Name) -> Text {
+  "{unicode.trim(name.text)} at {unicode.trim(turbine.text)}"
+}
 
 // Returns each turbine by its name's key.
 fn parse_turbines(turbines: [SiteEntry]) -> Map<Text, Site> {
@@ -277,34 +283,38 @@ fn parse_turbines(turbines: [SiteEntry]) -> Map<Text, Site> {
   sites
 }
 
-fn find_turbine(field: Str, name: Str, sites: Map<Text, Site>) -> Site {
-  sites.get(name_key(name))
-    else fail Mistake { field, problem: "{json.quote(name)} isn't one of the turbines" }
+fn find_turbine(field: Str, name: Name, sites: Map<Text, Site>) -> Site {
+  sites.get(name.key())
+    else fail Mistake { field, problem: "{json.quote(name.text)} isn't one of the turbines" }
 }
 
 fn parse_mooring(entry: MooringEntry, sites: Map<Text, Site>, jobs: [JobEntry]) -> Mooring {
-  claim if succeeds {
-    entry.describes(result) and not sites.has(name_key(entry.name))
-  }
+  claim if succeeds { entry.describes(result) and not sites.has(entry.name.key()) }
 
-  key = name_key(entry.name)
+  key = entry.name.key()
   if sites.has(key) {
-    fail Mistake { field: "mooring.name", problem: "{json.quote(entry.name)} is a turbine's name" }
+    fail Mistake {
+      field: "mooring.name",
+      problem: "{json.quote(entry.name.text)} is a turbine's name",
+    }
   }
 
-  if jobs.find_where(job => name_key(job.turbine) == key) is some(index) {
-    problem = "{json.quote(jobs[index].turbine)} is the mooring, where no job can be"
+  if jobs.find_where(job => job.turbine.key() == key) is some(index) {
+    problem = "{json.quote(jobs[index].turbine.text)} is the mooring, where no job can be"
     fail Mistake { field: "jobs[{index}].turbine", problem }
   }
 
   position = Position { east: entry.east_m, north: entry.north_m }
-  Mooring { site: Site { name: entry.name, position }, min_stay_minutes: entry.min_stay_minutes }
+  Mooring {
+    site: Site { name: entry.name.text, position },
+    min_stay_minutes: entry.min_stay_minutes,
+  }
 }
 
 fn parse_jobs(entries: [JobEntry], sites: Map<Text, Site>) -> List<Job> {
   claim if succeeds {
     result.size == entries.size and every id, entry in entries {
-      entry.describes(result[id]) and sites.get(name_key(entry.turbine)) == result[id].turbine
+      entry.describes(result[id]) and sites.get(entry.turbine.key()) == result[id].turbine
     }
   }
 
@@ -313,13 +323,12 @@ fn parse_jobs(entries: [JobEntry], sites: Map<Text, Site>) -> List<Job> {
   for index, entry in entries {
     invariant jobs.size == index
     invariant every id in 0..index {
-      entries[id].describes(jobs[id])
-        and sites.get(name_key(entries[id].turbine)) == jobs[id].turbine
+      entries[id].describes(jobs[id]) and sites.get(entries[id].turbine.key()) == jobs[id].turbine
     }
 
     turbine = find_turbine("jobs[{index}].turbine", entry.turbine, sites)
     jobs.push(Job {
-      name: entry.name,
+      name: entry.name.text,
       turbine,
       minutes: entry.minutes,
       people: entry.people,

@@ -175,7 +175,7 @@ test "every kind of space is a space, and what's invisible is nothing" {
       .replace(`"Ann"`, json.quote("Jo{looks_like}Ann"))
       .replace(`"Gus"`, json.quote("{c}Jo{c}{c}Ann{c}"))
     expect parse(twins) fails Mistake { field: "technicians[6]", .. }
-    expect complaint("Scour survey", "Gearbox {c}oil").ends_with("is listed twice")
+    expect complaint(`"Scour survey"`, json.quote("Gearbox {c}oil")).ends_with("is listed twice")
     pasted = example
       .replace(`["high voltage"]`, "[{json.quote("high {c}voltage")}]")
       .replace(`"turbine": "A2"`, "\"turbine\": {json.quote("{c}A2")}")
@@ -369,4 +369,9 @@ test "any other control character is refused in any name or skill, by its code" 
       expect outcome(file).1.ends_with(ending)
     }
   }
+}
+
+test "the code is found past quotes in the name, and in a file with a byte-order mark" {
+  file = each("", "\u{feff}") + example.replace("Gus", `\"G\\\"\r\\`)
+  expect outcome(file).1.ends_with("U+000D")
 }

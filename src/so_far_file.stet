@@ -32,7 +32,7 @@ spec fn OutEntry.is_in(self, teams: Map<JobId, TeamOut>, keys: Keys) -> Bool {
     and clock.parse(@ready_at) == out.ready_at
 }
 
-spec fn are_people(people: [PersonId], names: [Text], keys: Keys) -> Bool {
+spec fn are_people(people: [PersonId], names: [Name], keys: Keys) -> Bool {
   people.size == names.size
     and (every name in names { keys.person(name) is some(person) and people.has(person) })
     and every person in people {
@@ -40,38 +40,34 @@ spec fn are_people(people: [PersonId], names: [Text], keys: Keys) -> Bool {
     }
 }
 
-fn Keys.person(self, name: Str) -> PersonId? {
-  claim if result is some(person) { @people.get(person) == name_key(name) }
+fn Keys.person(self, name: Name) -> PersonId? {
+  claim if result is some(person) { @people.get(person) == name.key() }
 
-  try @people.find(name_key(name))
+  try @people.find(name.key())
 }
 
-fn Keys.job(self, name: Str, turbine: Str) -> JobId? {
-  claim if result is some(job) { @jobs.get(job) == (name_key(name), name_key(turbine)) }
+fn Keys.job(self, name: Name, turbine: Name) -> JobId? {
+  claim if result is some(job) { @jobs.get(job) == (name.key(), turbine.key()) }
 
-  try @jobs.find((name_key(name), name_key(turbine)))
+  try @jobs.find((name.key(), turbine.key()))
 }
 
 fn DayEntry.keys(self) -> Keys {
   claim result.people.size == @technicians.size and result.jobs.size == @jobs.size
-  claim every id, technician in @technicians { result.people[id] == name_key(technician.name) }
-  claim every id, job in @jobs {
-    result.jobs[id] == (name_key(job.name), name_key(job.turbine))
-  }
+  claim every id, technician in @technicians { result.people[id] == technician.name.key() }
+  claim every id, job in @jobs { result.jobs[id] == (job.name.key(), job.turbine.key()) }
 
   Keys {
-    people: @technicians.map(technician => name_key(technician.name)),
-    jobs: @jobs.map(job => (name_key(job.name), name_key(job.turbine))),
+    people: @technicians.map(technician => technician.name.key()),
+    jobs: @jobs.map(job => (job.name.key(), job.turbine.key())),
   }
 }
 
-fn mooring_named(name: Str, mooring: Mooring?) -> Site? {
-  claim if result is some(found) {
-    mooring?.site == found and name_key(found.name) == name_key(name)
-  }
+fn mooring_named(name: Name, mooring: Mooring?) -> Site? {
+  claim if result is some(found) { mooring?.site == found and key_of(found.name) == name.key() }
 
   site = (try mooring).site
-  if name_key(site.name) == name_key(name) { site } else { none }
+  if key_of(site.name) == name.key() { site } else { none }
 }
 
 fn parse_so_far(
@@ -83,7 +79,7 @@ fn parse_so_far(
 ) -> SoFar {
   claim if succeeds {
     entry.describes(result, keys)
-      and (sites.get(name_key(entry.boat_at)) == result.boat_at
+      and (sites.get(entry.boat_at.key()) == result.boat_at
         or mooring_named(entry.boat_at, mooring) == result.boat_at)
   }
 
@@ -102,7 +98,10 @@ fn parse_so_far(
     job = find_job(field, given.job, given.turbine, keys, sites, edit named)
     team = find_people("{field}.team", given.team, keys, edit passengers)
     if team.is_empty() {
-      fail Mistake { field: "{field}.team", problem: "{json.quote(given.job)} has an empty team" }
+      fail Mistake {
+        field: "{field}.team",
+        problem: "{json.quote(given.job.text)} has an empty team",
+      }
     }
 
     out[job] = TeamOut { team, ready_at: parse_time("{field}.ready_at", given.ready_at) }
@@ -122,7 +121,7 @@ fn parse_so_far(
 }
 
 // Returns them in the order of the day's list. None may have been `named` before.
-fn find_people(field: Str, names: [Text], keys: Keys, edit named: Set<PersonId>) -> List<PersonId> {
+fn find_people(field: Str, names: [Name], keys: Keys, edit named: Set<PersonId>) -> List<PersonId> {
   claim if succeeds { are_people(result, names, keys) }
 
   var people = List<PersonId>()
@@ -131,10 +130,10 @@ fn find_people(field: Str, names: [Text], keys: Keys, edit named: Set<PersonId>)
 
     person = keys.person(name) else fail Mistake {
       field: "{field}[{index}]",
-      problem: "{json.quote(name)} isn't one of the technicians",
+      problem: "{json.quote(name.text)} isn't one of the technicians",
     }
 
-    if not named.add(person) { fail listed_twice(field, index, name) }
+    if not named.add(person) { fail listed_twice(field, index, name.text) }
     people.push(person)
   }
 
@@ -144,8 +143,8 @@ fn find_people(field: Str, names: [Text], keys: Keys, edit named: Set<PersonId>)
 
 fn find_job(
   field: Str,
-  name: Str,
-  turbine: Str,
+  name: Name,
+  turbine: Name,
   keys: Keys,
   sites: Map<Text, Site>,
   edit named: Set<JobId>,
