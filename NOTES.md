@@ -1,9 +1,7 @@
 # Notes
 
 ## Open questions about the spec
-- **Does `min_stay_minutes` apply to a boat that's already at the mooring?** We say no. The ticket
-  gives it as what makes the trip worthwhile, and there's no trip to make. So if `boat_at` is the
-  mooring, the boat stays for any wait of a minute or more.
+None.
 
 ## Rules that must always hold
 1. Everyone who is dropped off, or is out at `now`, is picked up from the turbine where they are.
@@ -86,6 +84,7 @@
   mooring is within the return time of every turbine that's occupied during that wait.
 - The boat sails there straight after a transfer, or at `now`, and leaves just in time to arrive as the
   next transfer begins.
-- If `boat_at` is the mooring, any further stay gets its own `moor` line, arriving at `now`. With no
-  transfer left to make, the boat sails straight home.
+- `min_stay_minutes` doesn't apply to a boat that's already at the mooring, since there's no trip to
+  make. If `boat_at` is the mooring, the boat stays for any wait of a minute or more. That stay gets its
+  own `moor` line, arriving at `now`. With no transfer left to make, the boat sails straight home.
 - The mooring may share the harbour's name, but not a turbine's, and no job may be at it.
