@@ -43,6 +43,16 @@ expect_equal "jobs left" "$(grep -c '^J[0-9]' plan)" "$((1000 - dropped))"
 day 2000 200 200 1 3 0 | "$PROGRAM" - --rounds 10 > plan
 expect_equal "stops" "$(grep -c -e ' drop off ' -e ' pick up ' plan)" 1440
 
+# With hundreds of teams out after a rough hour, there are the most ways to move a pickup.
+day 600 300 300 1 300 0 | sed 's/"02:00":1/"02:00":2/; s/"people":[23]/"people":1/g' \
+  | sed 's/"skills":\[[^]]*\]/"skills":[]/g' | "$PROGRAM" - --rounds 10 > plan
+expect_equal "pickups" "$(grep -c ' pick up ' plan)" 600
+
+# The day on which every plan is tried has the most teams if each job needs any four of the eight.
+day 4 8 8 3 60 100 | sed 's/"people":[23]/"people":4/g; s/"skills":\[[^]]*\]/"skills":[]/g' \
+  | "$PROGRAM" - --rounds 0 > plan
+expect_equal "pickups" "$(grep -c ' pick up ' plan)" 4
+
 # at_sea TEAMS [MINUTES_APART]
 # Takes up a day from standard input at midnight, with person N out on job N until minute N, or with
 # the teams ready this many minutes apart.
