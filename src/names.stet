@@ -1,8 +1,12 @@
 // A name or a skill, as it's read from the day's file. It has often been pasted there.
 import unicode
 
-// Only reading the file makes one, so no name is ever printed with a direction mark or a tab.
-pub type Name { pub readonly text: Text }
+pub type Name { pub readonly text: Text } where is_name(text)
+
+// It isn't blank, and has no control character, tab or direction mark.
+fn is_name(text: Str) -> Bool {
+  not key_of(text).is_empty() and not text.chars.any(c => c.is_unsafe_to_print())
+}
 
 pub const rule = "must be one line of text that isn't blank"
 
@@ -12,8 +16,8 @@ pub Name is StandIn {
   fn stand_in(self) -> Text { copy @text }
 
   fn from_stand_in(take written: Text) -> Name? {
-    if refused_char(written) is not none or key_of(written).is_empty() { return none }
-    Name { text: tidied(written) }
+    text = tidied(written)
+    if is_name(text) { Name { text } } else { none }
   }
 }
 
