@@ -1,16 +1,12 @@
 // These tests run the real main on a simulated machine.
 import server/scenarios { CommandResult, run_command, start_command }
 import ./day { Count, Day, Job, Site, SoFar }
+import ./end_to_end/farm { example, with_tool }
 import ./sailing { Position }
 import ./samples { calm_day, file_for, job, resumed, technician }
 
-const example: Str = embed "../examples/day.json"
 const example_plan: Str = embed "../examples/plan.txt"
 const replan: Str = embed "../examples/replan.json"
-
-fn with_tool(scene: fn()) {
-  scenarios.run(main, autostart: false, files: [("day.json", example)], scene)
-}
 
 test "the example is planned, from a file or from standard input" with scenarios {
   with_tool(() => {
@@ -87,317 +83,8 @@ const converter_fault = `{"name": "Converter fault", "turbine": "A1", "minutes":
 const gearbox_oil =
   `{"name": "Gearbox oil", "turbine": "A2", "minutes": 330, "people": 2, "skills": ["hydraulics"]}`
 
-const blade_repair = `{"name": "Blade repair", "turbine": "B1", "minutes": 300, "people": 2, "skills": ["blade repair"]}`
-
 const yaw_sensor =
   `{"name": "Yaw sensor", "turbine": "B3", "minutes": 120, "people": 2, "skills": ["electrical"]}`
-
-const hoist_test =
-  `{"name": "Hoist test", "turbine": "B1", "minutes": 30, "people": 2, "skills": ["lifting"]}`
-
-const scour_survey =
-  `{"name": "Scour survey", "turbine": "A2", "minutes": 90, "people": 2, "skills": ["diving"]}`
-
-const bolt_check =
-  `{"name": "Bolt check", "turbine": "F9", "minutes": 180, "people": 2, "skills": ["mechanical"]}`
-
-const annual_service = `{"name": "Annual service", "turbine": "B3", "minutes": 400, "people": 2, "skills": ["mechanical"]}`
-
-test "teams are fetched as they finish, whatever their size" with scenarios {
-  waves = `"10:00": 1.0, "11:00": 1.1, "12:00": 1.2, "13:00": 1.4, "14:00": 1.5, "15:00": 1.8`
-  jobs: List<Str> = [converter_fault, gearbox_oil, blade_repair, yaw_sensor]
-  so_far = """
-    "now": "11:00", "boat_at": "A1", "aboard": [],
-    "out": [
-      \{"job": "Converter fault", "turbine": "A1", "team": ["Bo", "Ann"], "ready_at": "14:10"},
-      \{"job": "Gearbox oil", "turbine": "A2", "team": ["Cai", "Dee", "Eli"], "ready_at": "13:55"},
-      \{"job": "Blade repair", "turbine": "B1", "team": ["Fay"], "ready_at": "10:45"}
-    ],
-    "done": [\{"job": "Yaw sensor", "turbine": "B3"}]
-    """
-  stdout = """
-    Jobs planned: 3 of 3. Technicians sailing: 6 of 7.
-
-    TIMETABLE
-    Arrive  Transfer  Leave  Place    Waves   Aboard  Action   Job              Who
-    -       -         11:00  A1       -       0       resume   -                -
-    11:03   11:03     11:13  B1       1.10 m  1       pick up  Blade repair     Fay
-    11:16   13:55     14:05  A2       1.50 m  4       pick up  Gearbox oil      Cai, Dee, Eli
-    14:08   14:10     14:20  A1       1.50 m  6       pick up  Converter fault  Ann, Bo
-    15:01   -         -      Harbour  -       0       land     -                Ann, Bo, Cai, Dee, Eli, Fay
-
-    WHO IS WHERE
-    Ann  11:00-14:10  on A1 for Converter fault
-    Ann  14:10-14:20  crossing from A1
-    Ann  14:20-15:01  aboard
-    Bo   11:00-14:10  on A1 for Converter fault
-    Bo   14:10-14:20  crossing from A1
-    Bo   14:20-15:01  aboard
-    Cai  11:00-13:55  on A2 for Gearbox oil
-    Cai  13:55-14:05  crossing from A2
-    Cai  14:05-15:01  aboard
-    Dee  11:00-13:55  on A2 for Gearbox oil
-    Dee  13:55-14:05  crossing from A2
-    Dee  14:05-15:01  aboard
-    Eli  11:00-13:55  on A2 for Gearbox oil
-    Eli  13:55-14:05  crossing from A2
-    Eli  14:05-15:01  aboard
-    Fay  11:00-11:03  on B1 for Blade repair
-    Fay  11:03-11:13  crossing from B1
-    Fay  11:13-15:01  aboard
-    Gus  all day      ashore
-
-    LEFT FOR ANOTHER DAY
-    Nothing.
-
-    """
-  with_tool(() => {
-    expect replanned(waves, jobs, so_far) == CommandResult { stdout }
-  })
-}
-
-test "a team is cut short when the sea gets rough" with scenarios {
-  waves = `"10:00": 1.0, "11:00": 1.2, "12:00": 1.5, "13:00": 1.8, "14:00": 2.1`
-  jobs: List<Str> = [converter_fault, gearbox_oil, blade_repair]
-  so_far = """
-    "now": "10:30", "boat_at": "B3", "aboard": ["Dee", "Fay"],
-    "out": [
-      \{"job": "Converter fault", "turbine": "A1", "team": ["Ann", "Bo"], "ready_at": "12:20"},
-      \{"job": "Gearbox oil", "turbine": "A2", "team": ["Cai", "Eli"], "ready_at": "14:00"}
-    ],
-    "done": [\{"job": "Blade repair", "turbine": "B1"}]
-    """
-  stdout = """
-    Jobs planned: 1 of 2. Technicians sailing: 6 of 7.
-
-    TIMETABLE
-    Arrive  Transfer  Leave  Place    Waves   Aboard  Action   Job              Who
-    -       -         10:30  B3       -       2       resume   -                Dee, Fay
-    10:37   12:20     12:30  A1       1.50 m  4       pick up  Converter fault  Ann, Bo
-    12:33   12:50     13:00  A2       1.50 m  6       pick up  Gearbox oil      Cai, Eli
-    13:43   -         -      Harbour  -       0       land     -                Ann, Bo, Cai, Dee, Eli, Fay
-
-    WHO IS WHERE
-    Ann  10:30-12:20  on A1 for Converter fault
-    Ann  12:20-12:30  crossing from A1
-    Ann  12:30-13:43  aboard
-    Bo   10:30-12:20  on A1 for Converter fault
-    Bo   12:20-12:30  crossing from A1
-    Bo   12:30-13:43  aboard
-    Cai  10:30-12:50  on A2 for Gearbox oil
-    Cai  12:50-13:00  crossing from A2
-    Cai  13:00-13:43  aboard
-    Dee  10:30-13:43  aboard
-    Eli  10:30-12:50  on A2 for Gearbox oil
-    Eli  12:50-13:00  crossing from A2
-    Eli  13:00-13:43  aboard
-    Fay  10:30-13:43  aboard
-    Gus  all day      ashore
-
-    LEFT FOR ANOTHER DAY
-    Gearbox oil  A2  cut short with 70 min left
-
-    """
-  with_tool(() => {
-    expect replanned(waves, jobs, so_far) == CommandResult { stdout }
-  })
-}
-
-test "a new job is done while a team is out" with scenarios {
-  waves = `"10:00": 1.0, "11:00": 1.1, "12:00": 1.2, "13:00": 1.4, "14:00": 1.8`
-  jobs: List<Str> = [
-    gearbox_oil,
-    yaw_sensor,
-    converter_fault,
-    hoist_test,
-    scour_survey,
-    bolt_check,
-    annual_service,
-  ]
-  so_far = """
-    "now": "10:20", "boat_at": "B3", "aboard": ["Ann", "Bo"],
-    "out": [
-      \{"job": "Gearbox oil", "turbine": "A2", "team": ["Cai", "Eli"], "ready_at": "13:30"}
-    ],
-    "done": [\{"job": "Yaw sensor", "turbine": "B3"}]
-    """
-  stdout = """
-    Jobs planned: 2 of 6. Technicians sailing: 4 of 7.
-
-    TIMETABLE
-    Arrive  Transfer  Leave  Place    Waves   Aboard  Action    Job              Who
-    -       -         10:20  B3       -       2       resume    -                Ann, Bo
-    10:27   10:27     10:37  A1       1.00 m  0       drop off  Converter fault  Ann, Bo
-    10:37   13:07     13:17  A1       1.40 m  2       pick up   Converter fault  Ann, Bo
-    13:20   13:30     13:40  A2       1.40 m  4       pick up   Gearbox oil      Cai, Eli
-    14:23   -         -      Harbour  -       0       land      -                Ann, Bo, Cai, Eli
-
-    WHO IS WHERE
-    Ann  10:20-10:27  aboard
-    Ann  10:27-10:37  crossing to A1
-    Ann  10:37-13:07  on A1 for Converter fault
-    Ann  13:07-13:17  crossing from A1
-    Ann  13:17-14:23  aboard
-    Bo   10:20-10:27  aboard
-    Bo   10:27-10:37  crossing to A1
-    Bo   10:37-13:07  on A1 for Converter fault
-    Bo   13:07-13:17  crossing from A1
-    Bo   13:17-14:23  aboard
-    Cai  10:20-13:30  on A2 for Gearbox oil
-    Cai  13:30-13:40  crossing from A2
-    Cai  13:40-14:23  aboard
-    Dee  all day      ashore
-    Eli  10:20-13:30  on A2 for Gearbox oil
-    Eli  13:30-13:40  crossing from A2
-    Eli  13:40-14:23  aboard
-    Fay  all day      ashore
-    Gus  all day      ashore
-
-    LEFT FOR ANOTHER DAY
-    Hoist test      B1  it needs someone who is ashore
-    Scour survey    A2  nobody has the skill "diving"
-    Bolt check      F9  no room was found for it in this plan
-    Annual service  B3  the boat couldn't be back in time
-
-    """
-  with_tool(() => {
-    expect replanned(waves, jobs, so_far) == CommandResult { stdout }
-  })
-}
-
-test "a team isn't cut short for a new job of more priority" with scenarios {
-  waves = `"10:00": 1.0, "11:00": 1.1, "12:00": 1.2, "13:00": 1.4, "14:00": 1.8`
-  jobs: List<Str> = [yaw_sensor, converter_fault]
-  so_far = """
-    "now": "10:00", "boat_at": "B3", "aboard": [],
-    "out": [
-      \{"job": "Yaw sensor", "turbine": "B3", "team": ["Ann", "Bo"], "ready_at": "12:00"}
-    ],
-    "done": []
-    """
-  stdout = """
-    Jobs planned: 1 of 2. Technicians sailing: 2 of 7.
-
-    TIMETABLE
-    Arrive  Transfer  Leave  Place    Waves   Aboard  Action   Job         Who
-    -       -         10:00  B3       -       0       resume   -           -
-    10:00   12:00     12:10  B3       1.20 m  2       pick up  Yaw sensor  Ann, Bo
-    12:56   -         -      Harbour  -       0       land     -           Ann, Bo
-
-    WHO IS WHERE
-    Ann  10:00-12:00  on B3 for Yaw sensor
-    Ann  12:00-12:10  crossing from B3
-    Ann  12:10-12:56  aboard
-    Bo   10:00-12:00  on B3 for Yaw sensor
-    Bo   12:00-12:10  crossing from B3
-    Bo   12:10-12:56  aboard
-    Cai  all day      ashore
-    Dee  all day      ashore
-    Eli  all day      ashore
-    Fay  all day      ashore
-    Gus  all day      ashore
-
-    LEFT FOR ANOTHER DAY
-    Converter fault  A1  no room was found for it in this plan
-
-    """
-  with_tool(() => {
-    expect replanned(waves, jobs, so_far) == CommandResult { stdout }
-  })
-}
-
-test "of two teams that can't both finish, the greater priority does" with scenarios {
-  waves = `"10:00": 1.0, "11:00": 1.2, "12:00": 1.7`
-  jobs: List<Str> = [converter_fault, gearbox_oil]
-  so_far = """
-    "now": "11:00", "boat_at": "B1", "aboard": ["Fay"],
-    "out": [
-      \{"job": "Converter fault", "turbine": "A1", "team": ["Ann", "Bo"], "ready_at": "11:48"},
-      \{"job": "Gearbox oil", "turbine": "A2", "team": ["Cai", "Dee", "Eli"], "ready_at": "11:45"}
-    ],
-    "done": []
-    """
-  stdout = """
-    Jobs planned: 1 of 2. Technicians sailing: 6 of 7.
-
-    TIMETABLE
-    Arrive  Transfer  Leave  Place    Waves   Aboard  Action   Job              Who
-    -       -         11:00  B1       -       1       resume   -                Fay
-    11:03   11:37     11:47  A2       1.20 m  4       pick up  Gearbox oil      Cai, Dee, Eli
-    11:50   11:50     12:00  A1       1.20 m  6       pick up  Converter fault  Ann, Bo
-    12:41   -         -      Harbour  -       0       land     -                Ann, Bo, Cai, Dee, Eli, Fay
-
-    WHO IS WHERE
-    Ann  11:00-11:50  on A1 for Converter fault
-    Ann  11:50-12:00  crossing from A1
-    Ann  12:00-12:41  aboard
-    Bo   11:00-11:50  on A1 for Converter fault
-    Bo   11:50-12:00  crossing from A1
-    Bo   12:00-12:41  aboard
-    Cai  11:00-11:37  on A2 for Gearbox oil
-    Cai  11:37-11:47  crossing from A2
-    Cai  11:47-12:41  aboard
-    Dee  11:00-11:37  on A2 for Gearbox oil
-    Dee  11:37-11:47  crossing from A2
-    Dee  11:47-12:41  aboard
-    Eli  11:00-11:37  on A2 for Gearbox oil
-    Eli  11:37-11:47  crossing from A2
-    Eli  11:47-12:41  aboard
-    Fay  11:00-12:41  aboard
-    Gus  all day      ashore
-
-    LEFT FOR ANOTHER DAY
-    Gearbox oil  A2  cut short with 8 min left
-
-    """
-  with_tool(() => {
-    expect replanned(waves, jobs, so_far) == CommandResult { stdout }
-  })
-}
-
-test "if not all can be fetched in time, the error says when they could be" with scenarios {
-  waves = `"10:00": 1.4, "11:00": 1.9, "12:00": 2.2, "13:00": 1.2, "14:00": 1.0`
-  jobs: List<Str> = [converter_fault, gearbox_oil, blade_repair]
-  so_far = """
-    "now": "10:30", "boat_at": "A1", "aboard": [],
-    "out": [
-      \{"job": "Converter fault", "turbine": "A1", "team": ["Ann", "Bo"], "ready_at": "12:48"},
-      \{"job": "Gearbox oil", "turbine": "A2", "team": ["Cai", "Eli"], "ready_at": "12:53"},
-      \{"job": "Blade repair", "turbine": "B1", "team": ["Dee", "Fay"], "ready_at": "12:36"}
-    ],
-    "done": []
-    """
-  stderr = """
-    crewboat: no safe plan: too rough: everyone could be aboard by 11:06 at the earliest, but the sea is over the limit, or has no forecast, from 11:00
-      Ann, Bo: on A1 for Converter fault
-      Cai, Eli: on A2 for Gearbox oil
-      Dee, Fay: on B1 for Blade repair
-
-    """
-  with_tool(() => {
-    expect replanned(waves, jobs, so_far) == CommandResult { exit_code: 1, stderr }
-  })
-}
-
-test "a boat that's too far from a team has no safe plan" with scenarios {
-  waves = `"10:00": 1.0, "11:00": 1.1, "12:00": 1.2, "13:00": 1.4`
-  jobs: List<Str> = [gearbox_oil]
-  so_far = """
-    "now": "10:30", "boat_at": "F9", "aboard": ["Ann", "Bo"],
-    "out": [
-      \{"job": "Gearbox oil", "turbine": "A2", "team": ["Cai", "Eli"], "ready_at": "12:53"}
-    ],
-    "done": []
-    """
-  stderr = """
-    crewboat: no safe plan: return time: an occupied turbine is too far from the boat, or from another
-      Cai, Eli: on A2 for Gearbox oil
-
-    """
-  with_tool(() => {
-    expect replanned(waves, jobs, so_far) == CommandResult { exit_code: 1, stderr }
-  })
-}
 
 test "someone who is both aboard and out is a mistake" with scenarios {
   waves = `"10:00": 1.0, "11:00": 1.1, "12:00": 1.2, "13:00": 1.4`

@@ -43,6 +43,20 @@ pub fn calm_day(take jobs: List<Job>) -> Day {
 }
 
 // Each team that's out is given as its job, its people and when it's ready.
+pub fn resumed_at(
+  take day: Day,
+  now: Str,
+  take boat_at: Site,
+  take aboard: List<PersonId>,
+  out: [(JobId, List<PersonId>, Str)],
+  take done: List<JobId> = [],
+) -> Day {
+  teams = Map.of(out, ((id, team, ready)) => (id, TeamOut { team, ready_at: at(ready) }))
+  day.so_far = SoFar { now: at(now), boat_at, aboard, out: teams, done }
+  day
+}
+
+// The same, with the boat at the site that's this many miles out.
 pub fn resumed(
   take day: Day,
   now: Str,
@@ -51,9 +65,7 @@ pub fn resumed(
   out: [(JobId, List<PersonId>, Str)],
   take done: List<JobId> = [],
 ) -> Day {
-  teams = Map.of(out, ((id, team, ready)) => (id, TeamOut { team, ready_at: at(ready) }))
-  day.so_far = SoFar { now: at(now), boat_at: site(miles), aboard, out: teams, done }
-  day
+  resumed_at(day, now, site(miles), aboard, out, done)
 }
 
 pub fn with_mooring(take day: Day, miles: Int, min_stay_minutes: StayMinutes = 30) -> Day {
@@ -185,13 +197,13 @@ fn random_skills(chance: F64, edit rng: Rng) -> List<Text> {
 
 // Writes a day as README.md describes its file, with none of the reader's types. Jobs at turbines
 // of one name have to agree on where that is.
-pub fn file_for(day: Day) -> Text {
+pub fn file_for(day: Day, other_turbines: [Site] = []) -> Text {
   var waves = List<Text>()
   for hour, forecast in day.sea.forecast {
     if forecast is some(height) { waves.push("\"{hour.zero_pad(2)}:00\": {height}") }
   }
 
-  var sites = day.jobs.map(work => work.turbine), rest = ""
+  var sites = day.jobs.map(work => work.turbine) + other_turbines, rest = ""
   if day.so_far is some(so_far) {
     if day.mooring?.site != so_far.boat_at { sites.push(so_far.boat_at) }
     rest = ", \"so_far\": {so_far_json(day, so_far)}"
