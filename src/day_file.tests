@@ -282,6 +282,10 @@ test "boat_at may name the mooring, if there is one" {
     == `so_far.boat_at: "Buoy" isn't one of the turbines`
 }
 
+test "a mooring of null is the same as none" {
+  expect parse(moored_replan().replace(buoy, "null")) == parse(replan)
+}
+
 test "the mooring isn't a turbine" {
   expect complaint_with_mooring("Buoy", "b1 ") == `mooring.name: "b1 " is a turbine's name`
   expect complaint_with_mooring("Buoy", "Harbour") == "nothing"

@@ -2,7 +2,7 @@
 //
 // Such a test builds a Day, from these or from src/samples.tests, and passes it to `run_day`.
 import server/scenarios { CommandResult, run_command }
-import ../day { Boat, Count, Day, Job, PersonId, Site, Technician }
+import ../day { Boat, Count, Day, Job, Mooring, PersonId, Site, StayMinutes, Technician }
 import ../main
 import ../sailing { Coordinate, Position }
 import ../samples { at, file_for }
@@ -31,6 +31,7 @@ pub const a2 = place("A2", 25_200, 6400)
 pub const b1 = place("B1", 24_400, 7800)
 pub const b3 = place("B3", 26_800, 8600)
 pub const f9 = place("F9", 36_000, 14_000)
+pub const buoy = place("Buoy", 25_000, 7000)
 
 pub const ann: PersonId = 0
 pub const bo: PersonId = 1
@@ -87,4 +88,9 @@ pub fn farm_day(sea: Sea, take jobs: List<Job>, technicians: Size = 7) -> Day {
     technicians: roster[..technicians],
     jobs,
   }
+}
+
+pub fn with_buoy(take day: Day, min_stay_minutes: StayMinutes = 30) -> Day {
+  day.mooring = Mooring { site: buoy, min_stay_minutes }
+  day
 }

@@ -4,7 +4,8 @@ import ../day { Job }
 import ../samples { resumed_at }
 import ./farm {
   a1, ann, annual_service, b1, b3, blade_repair, bo, bolt_check, cai, converter_fault, dee, eli,
-  farm_day, fay, gearbox_oil, gus, job_at, run_day, scour_survey, waves_from, with_tool, yaw_sensor,
+  farm_day, fay, gearbox_oil, gus, job_at, run_day, scour_survey, waves_from, with_buoy, with_tool,
+  yaw_sensor,
 }
 
 test "teams are fetched as they finish, whatever their size" with scenarios {
@@ -249,4 +250,61 @@ test "of two teams that can't both finish, the greater priority does" with scena
 
     """
   with_tool(() => { expect run_day(day) == CommandResult { stdout } })
+}
+
+test "a team that has finished is fetched at once, though that means more sailing" with scenarios {
+  day = resumed_at(
+    farm_day(waves_from("10:00", [1, 1, 1, 1, 1]), [converter_fault, gearbox_oil, yaw_sensor]),
+    now: "10:30",
+    boat_at: b3,
+    aboard: [],
+    out: [(1, [cai, eli], "10:00"), (2, [dee, fay], "14:00"), (0, [ann, bo], "14:40")],
+  )
+  stdout = """
+    Jobs planned: 3 of 3. Technicians sailing: 6 of 7.
+
+    TIMETABLE
+    Arrive  Transfer  Leave  Place    Waves   Aboard  Action   Job              Who
+    -       -         10:30  B3       -       0       resume   -                -
+    10:35   10:35     10:45  A2       1.00 m  2       pick up  Gearbox oil      Cai, Eli
+    10:47   -         13:56  Buoy     -       2       moor     -                Cai, Eli
+    14:00   14:00     14:10  B3       1.00 m  4       pick up  Yaw sensor       Dee, Fay
+    14:17   14:40     14:50  A1       1.00 m  6       pick up  Converter fault  Ann, Bo
+    15:31   -         -      Harbour  -       0       land     -                Ann, Bo, Cai, Dee, Eli, Fay
+
+    WHO IS WHERE
+    Ann  10:30-14:40  on A1 for Converter fault
+    Ann  14:40-14:50  crossing from A1
+    Ann  14:50-15:31  aboard
+    Bo   10:30-14:40  on A1 for Converter fault
+    Bo   14:40-14:50  crossing from A1
+    Bo   14:50-15:31  aboard
+    Cai  10:30-10:35  on A2 for Gearbox oil
+    Cai  10:35-10:45  crossing from A2
+    Cai  10:45-15:31  aboard
+    Dee  10:30-14:00  on B3 for Yaw sensor
+    Dee  14:00-14:10  crossing from B3
+    Dee  14:10-15:31  aboard
+    Eli  10:30-10:35  on A2 for Gearbox oil
+    Eli  10:35-10:45  crossing from A2
+    Eli  10:45-15:31  aboard
+    Fay  10:30-14:00  on B3 for Yaw sensor
+    Fay  14:00-14:10  crossing from B3
+    Fay  14:10-15:31  aboard
+    Gus  all day      ashore
+
+    LEFT FOR ANOTHER DAY
+    Nothing.
+
+    """
+  with_no_mooring = stdout
+    .replace(
+      "10:47   -         13:56  Buoy     -       2       moor     -                Cai, Eli\n",
+      "",
+    )
+    .replace("14:00   14:00", "10:50   14:00")
+  with_tool(() => {
+    expect run_day(day) == CommandResult { stdout: with_no_mooring }
+    expect run_day(with_buoy(day)) == CommandResult { stdout }
+  })
 }
