@@ -3,6 +3,7 @@
 // Such a test builds a Day, from these or from src/samples.tests, and passes it to `run_day`.
 import server/scenarios { CommandResult, run_command }
 import ../day { Boat, Count, Day, Job, Mooring, PersonId, Site, StayMinutes, Technician }
+import ../day_file
 import ../main
 import ../sailing { Coordinate, Position }
 import ../samples { at, file_for }
@@ -94,3 +95,17 @@ pub fn with_buoy(take day: Day, min_stay_minutes: StayMinutes = 30) -> Day {
   day.mooring = Mooring { site: buoy, min_stay_minutes }
   day
 }
+
+pub fn example_day() -> Day {
+  farm_day(rising_sea, [
+    converter_fault,
+    gearbox_oil,
+    blade_repair,
+    yaw_sensor,
+    bolt_check,
+    annual_service,
+    scour_survey,
+  ])
+}
+
+test "this farm is the example's" { expect day_file.parse(example) == example_day() }
