@@ -3,7 +3,8 @@
 import server/scenarios { CommandResult, run_command, start_command }
 import ./day { Day, Mooring, Site }
 import ./end_to_end/farm {
-  buoy, example, farm_day, farm_file, rising_sea, run_day, with_buoy, with_tool, yaw_sensor,
+  buoy, converter_fault, example, farm_day, farm_file, gearbox_oil, rising_sea, run_day,
+  scour_survey, with_buoy, with_tool, yaw_sensor,
 }
 import ./samples { calm_day, job, technician }
 
@@ -48,6 +49,18 @@ test "a bad file or command line exits with 2, and prints no plan" with scenario
       }
 
     expect run_command("").exit_code == 2
+  })
+}
+
+test "a job that's listed twice is a mistake, however it's spelled" with scenarios {
+  file = farm_file(farm_day(rising_sea, [converter_fault, gearbox_oil, scour_survey]))
+    .replace(`"Scour survey"`, `"gearbox  OIL"`)
+    .replace(`"turbine": "A2"`, `"turbine": "a2"`)
+  with_tool(() => {
+    expect run_command("-", input: file) == CommandResult {
+      exit_code: 2,
+      stderr: "crewboat: jobs[2]: \"gearbox  OIL at a2\" is listed twice\n",
+    }
   })
 }
 

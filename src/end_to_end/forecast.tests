@@ -2,7 +2,7 @@
 import server/scenarios { CommandResult }
 import ../samples { resumed_at }
 import ./farm {
-  ann, b3, bo, cai, converter_fault, dee, eli, farm_day, fay, gearbox_oil, run_day, waves_from,
+  a1, ann, b3, bo, cai, converter_fault, dee, eli, farm_day, fay, gearbox_oil, run_day, waves_from,
   with_tool, yaw_sensor,
 }
 
@@ -55,6 +55,39 @@ test "a forecast in three-hour steps has each gap named that's in the boat's day
 
     LEFT FOR ANOTHER DAY
     Converter fault  A1  no calm spell is long enough
+
+    """
+  with_tool(() => { expect run_day(day) == CommandResult { stdout } })
+}
+
+test "a gap that ends at now, or begins at back_by, isn't named" with scenarios {
+  day = resumed_at(
+    farm_day(
+      waves_from("07:00", [1, 1, none, 1, 1, 1, 1, 1, 1, 1, 1, none, 1, 1]),
+      [converter_fault],
+      technicians: 3,
+    ),
+    now: "10:00",
+    boat_at: a1,
+    aboard: [ann, bo],
+    out: [],
+    done: [0],
+  )
+  stdout = """
+    Jobs planned: 0 of 0. Technicians sailing: 2 of 3.
+
+    TIMETABLE
+    Arrive  Transfer  Leave  Place    Waves  Aboard  Action  Job  Who
+    -       -         10:00  A1       -      2       resume  -    Ann, Bo
+    10:41   -         -      Harbour  -      0       land    -    Ann, Bo
+
+    WHO IS WHERE
+    Ann  10:00-10:41  aboard
+    Bo   10:00-10:41  aboard
+    Cai  all day      ashore
+
+    LEFT FOR ANOTHER DAY
+    Nothing.
 
     """
   with_tool(() => { expect run_day(day) == CommandResult { stdout } })

@@ -1,10 +1,10 @@
 // Waiting at the mooring.
 import server/scenarios { CommandResult, run_command }
-import ../day { Day, Job, Site }
+import ../day { Day, Job, Mooring, Site }
 import ../samples { resumed_at }
 import ./farm {
   ann, b3, bo, buoy, cai, converter_fault, dee, eli, farm_day, farm_file, fay, gearbox_oil, job_at,
-  rising_sea, run_day, waves_from, with_buoy, with_tool, yaw_sensor,
+  place, rising_sea, run_day, waves_from, with_buoy, with_tool, yaw_sensor,
 }
 
 test "a stay of just min_stay_minutes is made, and a shorter one isn't" with scenarios {
@@ -134,6 +134,52 @@ test "a rough spell is waited out at the mooring" with scenarios {
   with_tool(() => { expect run_day(day) == CommandResult { stdout } })
 }
 
+test "a mooring that's beyond the return time is used only while everyone is aboard"
+    with scenarios {
+  sea = waves_from("08:00", [1, 1, 1.7, 1.8, 1, 1, 1])
+  jobs: List<Job> = [Job { ..yaw_sensor, minutes: 95 }, Job { ..converter_fault, priority: 1 }]
+  far = Mooring { site: place("Buoy", 17_000, 4000), min_stay_minutes: 30 }
+  day = Day { ..farm_day(sea, jobs, technicians: 2), mooring: far }
+  stdout = """
+    Jobs planned: 2 of 2. Technicians sailing: 2 of 2.
+
+    TIMETABLE
+    Arrive  Transfer  Leave  Place    Waves   Aboard  Action    Job              Who
+    -       -         07:14  Harbour  -       2       board     -                Ann, Bo
+    08:00   08:00     08:10  B3       1.00 m  0       drop off  Yaw sensor       Ann, Bo
+    08:10   09:45     09:55  B3       1.00 m  2       pick up   Yaw sensor       Ann, Bo
+    10:13   -         11:48  Buoy     -       2       moor      -                Ann, Bo
+    12:00   12:00     12:10  A1       1.00 m  0       drop off  Converter fault  Ann, Bo
+    12:10   14:40     14:50  A1       1.00 m  2       pick up   Converter fault  Ann, Bo
+    15:31   -         -      Harbour  -       0       land      -                Ann, Bo
+
+    WHO IS WHERE
+    Ann  07:14-08:00  aboard
+    Ann  08:00-08:10  crossing to B3
+    Ann  08:10-09:45  on B3 for Yaw sensor
+    Ann  09:45-09:55  crossing from B3
+    Ann  09:55-12:00  aboard
+    Ann  12:00-12:10  crossing to A1
+    Ann  12:10-14:40  on A1 for Converter fault
+    Ann  14:40-14:50  crossing from A1
+    Ann  14:50-15:31  aboard
+    Bo   07:14-08:00  aboard
+    Bo   08:00-08:10  crossing to B3
+    Bo   08:10-09:45  on B3 for Yaw sensor
+    Bo   09:45-09:55  crossing from B3
+    Bo   09:55-12:00  aboard
+    Bo   12:00-12:10  crossing to A1
+    Bo   12:10-14:40  on A1 for Converter fault
+    Bo   14:40-14:50  crossing from A1
+    Bo   14:50-15:31  aboard
+
+    LEFT FOR ANOTHER DAY
+    Nothing.
+
+    """
+  with_tool(() => { expect run_day(day) == CommandResult { stdout } })
+}
+
 fn two_teams_out(now: Str, take boat_at: Site, gearbox_ready_at: Str) -> Day {
   resumed_at(
     with_buoy(farm_day(rising_sea, [converter_fault, gearbox_oil, yaw_sensor])),
@@ -223,4 +269,38 @@ test "a boat may resume at the mooring, and stay there" with scenarios {
     expect run_command("-", input: file) == CommandResult { stdout }
     expect run_command("-", input: in_lower_case) == CommandResult { stdout }
   })
+}
+
+test "a boat that's at the mooring stays there for less than min_stay_minutes" with scenarios {
+  day = resumed_at(
+    with_buoy(farm_day(rising_sea, [converter_fault], technicians: 3)),
+    now: "12:12",
+    boat_at: buoy,
+    aboard: [cai],
+    out: [(0, [ann, bo], "12:20")],
+  )
+  stdout = """
+    Jobs planned: 1 of 1. Technicians sailing: 3 of 3.
+
+    TIMETABLE
+    Arrive  Transfer  Leave  Place    Waves   Aboard  Action   Job              Who
+    -       -         12:12  Buoy     -       1       resume   -                Cai
+    12:12   -         12:17  Buoy     -       1       moor     -                Cai
+    12:20   12:20     12:30  A1       1.20 m  3       pick up  Converter fault  Ann, Bo
+    13:11   -         -      Harbour  -       0       land     -                Ann, Bo, Cai
+
+    WHO IS WHERE
+    Ann  12:12-12:20  on A1 for Converter fault
+    Ann  12:20-12:30  crossing from A1
+    Ann  12:30-13:11  aboard
+    Bo   12:12-12:20  on A1 for Converter fault
+    Bo   12:20-12:30  crossing from A1
+    Bo   12:30-13:11  aboard
+    Cai  12:12-13:11  aboard
+
+    LEFT FOR ANOTHER DAY
+    Nothing.
+
+    """
+  with_tool(() => { expect run_day(day) == CommandResult { stdout } })
 }
