@@ -1,5 +1,8 @@
-// Compares the plan of a small day with the best there is. The model here uses none of the
-// program's timing or choice of teams.
+// A slow model of the best plan, which tries every order, every team and every hour to wait for. It
+// judges the whole planner here, and the search alone in src/planner.tests.
+//
+// It must share nothing with src/route.stet or src/small_days.stet, or one slip would change both.
+// So it reads the day's own fields, and has its own timing and choice of teams.
 import random { Rng }
 import ./day { Day, JobId, PersonId, SoFar, TeamOut }
 import ./plan { Plan }
@@ -14,12 +17,24 @@ data Worth { out: Int = 0, new: Int = 0, work: Int = 0 }
 
 Worth is Ordered
 
+// From the harbour, it's as if the boat resumed there with the whole roster to choose from.
+fn state_of(day: Day) -> SoFar {
+  day.so_far else SoFar {
+    now: day.leave_after,
+    boat_at: day.harbour,
+    aboard: List.filled_by(day.technicians.size, person => PersonId(person)),
+    out: Map(),
+    done: [],
+  }
+}
+
 // Adds a job whose team is picked up at this time.
 fn Worth.add(edit self, day: Day, id: JobId, fetched: Int) {
   job = day.jobs[id]
-  if day.team_out(id) is some(out) {
+  state = state_of(day)
+  if state.out.get(id) is some(out) {
     if fetched >= out.ready_at { @out += job.priority }
-    @work += out.team.size * max(min(fetched, out.ready_at) - day.start().1, 0)
+    @work += out.team.size * max(min(fetched, out.ready_at) - state.now, 0)
   } else {
     @new += job.priority
     @work += job.people * job.minutes
@@ -91,13 +106,14 @@ fn is_calm_hour(day: Day, hour: Int) -> Bool {
 // No timing of this order is worth more, since each team that's out is taken to work for as long as
 // it could if the others didn't matter.
 fn most_worth(day: Day, order: [JobId]) -> Worth? {
-  (place, now) = day.start()
-  out = day.jobs_out().map(job => Stay { job, since: now, until: now })
+  state = state_of(day)
+  (place, now) = (state.boat_at.position, state.now)
+  out = state.out.keys().map(job => Stay { job, since: now, until: now })
   if not fits(day, order, place, now, out) { return none }
   var worth = Worth {}
   for id in Set.of(order) {
     minutes =
-      List.filled_by(max((day.team_out(id)?.ready_at else now) - now, 0), at => now + at + 1)
+      List.filled_by(max((state.out.get(id)?.ready_at else now) - now, 0), at => now + at + 1)
     worked = minutes.partition_point(until => {
       fits(day, order, place, now, out.map(stay => if stay.job == id {
         Stay { ..stay, until }
@@ -117,7 +133,8 @@ fn mask_of(people: [PersonId]) -> Int { people.sum(person => 1 << person) }
 
 fn teams_for(day: Day, id: JobId) -> List<Int> {
   job = day.jobs[id]
-  allowed = day.so_far?.passengers() else List.filled_by(day.technicians.size, one => PersonId(one))
+  state = state_of(day)
+  allowed = state.aboard + state.out.values().flat_map(out => out.team)
   List.filled_by(1 << day.technicians.size, team => team).filter(team => {
     members = allowed.filter(person => ((team >> person) & 1) == 1)
     mask_of(members) == team
@@ -156,18 +173,35 @@ fn can_be_staffed(
 
 // Returns an order that's worth more than `planned`, or if that's none, any that's safe.
 fn better_order(day: Day, planned: Worth?) -> List<JobId>? {
+  state = state_of(day)
   teams = List.filled_by(day.jobs.size, id => teams_for(day, id))
   new = List
     .filled_by(day.jobs.size, id => JobId(id))
-    .filter(id => day.is_new(id) and not teams[id].is_empty())
-  var out = List.filled_by(day.jobs.size, id => mask_of(day.team_out(id)?.team else []))
-  for order in every_order(day.jobs_out(), new) {
+    .filter(id => not state.out.has(id) and not state.done.has(id) and not teams[id].is_empty())
+  var out = List.filled_by(day.jobs.size, id => mask_of(state.out.get(id)?.team else []))
+  for order in every_order(state.out.keys(), new) {
     worth = most_worth(day, order) else continue
     if planned is some(rival) and worth <= rival { continue }
     if can_be_staffed(day, order, teams, edit out, 0) { return order }
   }
 
   none
+}
+
+pub fn check_has_no_plan(day: Day) { expect better_order(day, none) is none }
+
+// The model mustn't pass for want of finding anything, so it has to match the plan as well.
+pub fn check_has_best_priority(day: Day, made: Plan) {
+  worth = worth_of(day, made)
+  expect better_order(day, Worth { ..worth, work: -1 }) is not none
+  expect better_order(day, Worth { ..worth, work: Int.max_value() }) is none
+}
+
+// The same, for priority and then for work.
+fn check_is_best(day: Day, made: Plan) {
+  worth = worth_of(day, made)
+  expect better_order(day, Worth { ..worth, work: worth.work - 1 }) is not none
+  expect better_order(day, worth) is none
 }
 
 // Three or four jobs are to be done, and time, seats and skills are all short. Half of these days
@@ -208,24 +242,17 @@ fn taken_up_at_sea(take tight: Day, edit rng: Rng) -> Day {
   tight
 }
 
-fn check_is_best(small: Day, rounds: Size) {
-  found = planner.plan_day(small, rounds).plan catch Cause(_) {
-    expect better_order(small, none) is none
-    return
-  }
-
-  // The model mustn't pass for want of finding anything.
-  worth = worth_of(small, found)
-  expect better_order(small, Worth { ..worth, work: worth.work - 1 }) is not none
-  expect better_order(small, worth) is none
+fn check_planner(small: Day, rounds: Size) {
+  found = planner.plan_day(small, rounds).plan catch Cause(_) { return check_has_no_plan(small) }
+  check_is_best(small, found)
 }
 
 test "a day of up to four jobs and eight technicians loses no priority and no work" (seed: u32) {
   set_time_limit(120s)
-  check_is_best(tight_day(seed), seed % 50)
+  check_planner(tight_day(seed), seed % 50)
 }
 
-test "nor does it with no search at all" {
+test "such a day loses neither, even with no search at all" {
   set_time_limit(120s)
-  check_is_best(tight_day(each(0..500)), 0)
+  check_planner(tight_day(each(0..500)), 0)
 }

@@ -1,7 +1,7 @@
+import ./best_plan
 import ./day { Count }
 import ./plan
 import ./route { Slot }
-import ./sailing { Position }
 import ./samples {
   at, calm_day, job, minutes_between, random_day, random_day_at_sea, resumed, technician,
 }
@@ -232,161 +232,16 @@ test "new jobs break no rule at sea, and cost nothing of the jobs that are out" 
 }
 
 // The search doesn't promise the best plan, so these days are fixed.
-test "on small days, no plan is better than the search's" {
+test "on small days, no plan has more priority than the search's" {
   set_time_limit(120s)
   small = random_day(each(0..150), 4, 3)
-  found = searched(small, 300)
-  expect priorities(small, found)
-    == best_priority(small, Model { now: small.leave_after, place: small.harbour.position })
+  best_plan.check_has_best_priority(small, searched(small, 300))
 }
 
-test "nor is any on small days at sea, and there's no plan just if the model finds none" {
+test "at sea, no plan has more priority than the search's, and it refuses just if there's none" {
   set_time_limit(120s)
   seed = each(0..300)
   small = random_day_at_sea(seed, seed % 4, 2)
-  best = best_priority(small, model_at_sea(small))
-  found = searched(small, 300) catch Cause(_) {
-    expect best is none
-    return
-  }
-
-  expect priorities(small, found) == best
-}
-
-// The priority that's finished of the jobs already out, and then of the new ones.
-fn priorities(day: Day, made: plan.Plan) -> (Int, Int) {
-  finished = made.stops.filter(stop => stop.action is :pick_up and not made.jobs_left.has(stop.job))
-  (
-    finished.filter(stop => not day.is_new(stop.job)).sum(stop => day.jobs[stop.job].priority),
-    finished.filter(stop => day.is_new(stop.job)).sum(stop => day.jobs[stop.job].priority),
-  )
-}
-
-// The rest is a slow model, which tries every order, every team and every hour to wait for. It
-// fetches a team that was already out both at once and when it's ready.
-data Out { job: Int, team: Int, since: Int, ready_at: Int? = none }
-
-// Sets of jobs and of people are bit masks.
-data Model {
-  now: Int,
-  place: Position,
-  out: List<Out> = [],
-  begun: Int = 0,
-  sailing: Int = 0,
-  finished: Int = 0,
-}
-
-fn members(mask: Int) -> List<Int> {
-  List.filled_by(9, bit => bit).filter(bit => ((mask >> bit) & 1) == 1)
-}
-
-fn mask_of(ids: [Size]) -> Int { ids.sum(id => 1 << id) }
-
-fn model_at_sea(day: Day) -> Model {
-  so_far = day.so_far else panic("it's at sea")
-  out = so_far.out.map((id, given) => Out {
-    job: id,
-    team: mask_of(given.team),
-    since: so_far.now,
-    ready_at: given.ready_at,
-  })
-
-  sailing = mask_of(so_far.aboard) + out.sum(one => one.team)
-  Model { now: so_far.now, place: so_far.boat_at.position, out, sailing }
-}
-
-fn is_far(day: Day, model: Model, place: Position) -> Bool {
-  model.out.any(
-    out => minutes_between(day, place, day.jobs[out.job].turbine.position) > day.return_minutes
-  )
-}
-
-// Returns the most priority that can be had from here, or none if the boat can't get everyone home.
-fn best_priority(day: Day, model: Model) -> (Int, Int)? {
-  if model.now + minutes_between(day, model.place, day.harbour.position) > day.back_by {
-    return none
-  }
-
-  if is_far(day, model, model.place) { return none }
-  var totals = List<(Int, Int)>()
-  if model.out.is_empty() {
-    totals.push((model.finished, members(model.begun).sum(id => day.jobs[id].priority)))
-  }
-
-  for next in pickups(day, model) + drop_offs(day, model) {
-    if best_priority(day, next) is some(total) { totals.push(total) }
-  }
-
-  totals.max()
-}
-
-fn pickups(day: Day, model: Model) -> List<Model> {
-  model.out.flat_map(out => {
-    work = day.jobs[out.job]
-    arrives = model.now + minutes_between(day, model.place, work.turbine.position)
-    var times: List<Int> = [
-      max(arrives, out.ready_at else (out.since + day.boat.transfer_minutes + work.minutes)),
-    ]
-    if out.ready_at is some(ready_at) and arrives < ready_at { times.push(arrives) }
-    times.filter_map(starts => pickup(day, model, out, starts))
-  })
-}
-
-fn pickup(day: Day, model: Model, out: Out, starts: Int) -> Model? {
-  work = day.jobs[out.job]
-  now = starts + day.boat.transfer_minutes
-  for hour in out.since / 60..=(now - 1) / 60 {
-    if hour >= 24 or (try day.sea.forecast[hour]) > day.sea.limit { return none }
-  }
-
-  is_finished = out.ready_at is some(ready_at) and ready_at <= starts
-  Model {
-    ..model,
-    now,
-    place: work.turbine.position,
-    out: model.out.filter(other => other != out),
-    finished: model.finished + if is_finished { work.priority } else { 0 },
-  }
-}
-
-fn drop_offs(day: Day, model: Model) -> List<Model> {
-  var models = List<Model>()
-  for id, work in day.jobs {
-    place = work.turbine.position
-    if is_far(day, model, place) or members(model.begun).has(id) { continue }
-    if day.so_far is some(so_far) and (so_far.out.has(id) or so_far.done.has(id)) { continue }
-    arrives = model.now + minutes_between(day, model.place, place)
-    var starts: List<Int> = [arrives]
-    for hour in arrives / 60 + 1..24 {
-      was_calm = day.sea.forecast[hour - 1] is some(height) and height <= day.sea.limit
-      if model.out.is_empty() and not was_calm { starts.push(hour * 60) }
-    }
-
-    for team in 1..1 << day.technicians.size {
-      if day.so_far is not none and (team & ~model.sailing) != 0 { continue }
-      if members(team).size != work.people or model.out.any(out => (out.team & team) != 0) {
-        continue
-      }
-
-      if members(model.sailing | team).size > day.boat.seats { continue }
-      if not work.skills.all(
-        skill => members(team).any(person => day.technicians[person].skills.has(skill))
-      ) {
-        continue
-      }
-
-      for since in starts {
-        models.push(Model {
-          now: since + day.boat.transfer_minutes,
-          place,
-          out: model.out + [Out { job: id, team, since }],
-          begun: model.begun | (1 << id),
-          sailing: model.sailing | team,
-          finished: model.finished,
-        })
-      }
-    }
-  }
-
-  models
+  found = searched(small, 300) catch Cause(_) { return best_plan.check_has_no_plan(small) }
+  best_plan.check_has_best_priority(small, found)
 }
