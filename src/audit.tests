@@ -7,7 +7,9 @@ import ./day_file
 import ./planner
 import ./refusal
 import ./report
-import ./samples { file_for, random_day, minutes_between, random_day_at_sea, with_random_mooring }
+import ./samples {
+  file_for, is_calm_hour, minutes_between, random_day, random_day_at_sea, with_random_mooring,
+}
 
 // A line of the timetable. A harbour's line has one time, which stands for all three, and the
 // mooring's `starts` as it `leaves`.
@@ -233,10 +235,6 @@ fn can_be_made(day: Day, last: Row, out: [Row], to_come: [Row]) -> Bool {
     and can_be_made(day, made, out.filter(team => team.job != row.job), to_come[1..])
 }
 
-fn is_calm_hour(day: Day, hour: Int) -> Bool {
-  day.sea.forecast[hour] is some(height) and height <= day.sea.limit
-}
-
 fn check_jobs(day: Day, rows: [Row], left: [List<Text>]) {
   for id, job in day.jobs {
     calls = rows.filter(row => row.job == job.name)
@@ -364,10 +362,22 @@ test "a printed plan is safe and true in every minute" (seed: u32) {
   check_printed_plan(random_day(seed, 12, 6))
 }
 
-test "so is one that starts at sea" (seed: u32) {
+test "a printed plan that starts at sea is safe and true in every minute" (seed: u32) {
   set_time_limit(120s)
   at_sea = random_day_at_sea(seed, seed % 5, 8)
   if refusal.find(at_sea) is none { check_printed_plan(at_sea) }
+}
+
+// Half of these start at sea.
+fn random_day_with_mooring(seed: u32) -> Day {
+  day = if seed % 2 == 0 { random_day(seed, 8, 4) } else { random_day_at_sea(seed, seed % 5, 4) }
+  with_random_mooring(day, seed)
+}
+
+test "a printed plan with a mooring is safe and true in every minute" (seed: u32) {
+  set_time_limit(120s)
+  moored = random_day_with_mooring(seed)
+  if moored.so_far is none or refusal.find(moored) is none { check_printed_plan(moored) }
 }
 
 test "no team that has finished is kept waiting, on a day of any size, at any rounds" (seed: u32) {
@@ -403,18 +413,6 @@ test "just the missing hours that matter are named, whatever the forecast" (seed
     at_sea = samples.resumed(Day { ..patchy, leave_after }, clock.format(now), 0, [], [])
     check_missing_hours(at_sea, printed_plan(at_sea))
   }
-}
-
-// Half of these start at sea.
-fn random_day_with_mooring(seed: u32) -> Day {
-  day = if seed % 2 == 0 { random_day(seed, 8, 4) } else { random_day_at_sea(seed, seed % 5, 4) }
-  with_random_mooring(day, seed)
-}
-
-test "so is one with a mooring" (seed: u32) {
-  set_time_limit(120s)
-  moored = random_day_with_mooring(seed)
-  if moored.so_far is none or refusal.find(moored) is none { check_printed_plan(moored) }
 }
 
 // All of the report, or of the refusal, but for the stays and the arrivals before a transfer.

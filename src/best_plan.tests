@@ -9,7 +9,7 @@ import ./plan { Plan }
 import ./planner
 import ./refusal { Cause }
 import ./sailing { Position }
-import ./samples { at, minutes_between, random_day }
+import ./samples { is_calm_hour, minutes_between, random_day }
 
 // The priority that's finished of the jobs that are out, then of the new ones, and then the
 // person-minutes of both.
@@ -97,10 +97,6 @@ fn fits(day: Day, order: [JobId], place: Position, now: Int, out: [Stay]) -> Boo
     stay = Stay { job: id, since, until: since + transfer + day.jobs[id].minutes }
     fits(day, order[1..], turbine, since + transfer, out + [stay])
   })
-}
-
-fn is_calm_hour(day: Day, hour: Int) -> Bool {
-  hour < 24 and day.sea.forecast[hour] is some(height) and height <= day.sea.limit
 }
 
 // No timing of this order is worth more, since each team that's out is taken to work for as long as

@@ -24,7 +24,7 @@ test "a likely day is read just as it was written" (seed: u32) {
   expect parse(file_for(written)) == written
 }
 
-test "so is a day with any numbers at all" (numbers: Day) {
+test "a day with any numbers at all is read just as it was written" (numbers: Day) {
   // Generated names are seldom valid or distinct, so these take their place.
   var written = copy numbers
   written.harbour.name = "Harbour"
@@ -58,44 +58,57 @@ test "case and outer spaces don't matter in a skill or a job's turbine" {
   expect parse(changed) == parse(example)
 }
 
-// Returns what's wrong with the example, once `from` is replaced by `to`.
-fn complaint(from: Str, to: Str) -> Text {
-  _ = parse(example.replace(from, to)) catch e { return "{e}" }
-  "nothing"
+// The day that's read, or else what's wrong with the file.
+data Outcome { day: Day? = none, complaint: Text = "nothing" }
+
+fn outcome(file: Str) -> Outcome {
+  read = parse(file) catch e { return Outcome { complaint: "{e}" } }
+  Outcome { day: read }
 }
 
+fn complaint(file: Str) -> Text { outcome(file).complaint }
+
 test "times have to be of one day, and forecasts on the hour" {
-  expect complaint("06:30", "6.30") == `leave_after: "6.30" isn't a time such as 07:30`
-  expect complaint("18:00", "06:30") == "back_by: must be later than leave_after, on the same day"
-  expect complaint("09:00", "09:30") == "waves_m: 09:30 isn't a whole hour from 00:00 to 23:00"
-  expect complaint("09:00", "24:00") == "waves_m: 24:00 isn't a whole hour from 00:00 to 23:00"
-  expect complaint("09:00", "08:00") == "waves_m.08:00: appears twice"
+  expect complaint(example.replace("06:30", "6.30"))
+    == `leave_after: "6.30" isn't a time such as 07:30`
+  expect complaint(example.replace("18:00", "06:30"))
+    == "back_by: must be later than leave_after, on the same day"
+  expect complaint(example.replace("09:00", "09:30"))
+    == "waves_m: 09:30 isn't a whole hour from 00:00 to 23:00"
+  expect complaint(example.replace("09:00", "24:00"))
+    == "waves_m: 24:00 isn't a whole hour from 00:00 to 23:00"
+  expect complaint(example.replace("09:00", "08:00")) == "waves_m.08:00: appears twice"
 }
 
 test "a name stands for one thing" {
-  expect complaint(`"Gus"`, `"ann"`) == `technicians[6]: "ann" is listed twice`
-  expect complaint(`"name": "F9"`, `"name": "A1"`) == `turbines[4]: "A1" is listed twice`
-  expect complaint(`"name": "F9"`, `"name": "F8"`)
+  expect complaint(example.replace(`"Gus"`, `"ann"`)) == `technicians[6]: "ann" is listed twice`
+  expect complaint(example.replace(`"name": "F9"`, `"name": "A1"`))
+    == `turbines[4]: "A1" is listed twice`
+  expect complaint(example.replace(`"name": "F9"`, `"name": "F8"`))
     == `jobs[4].turbine: "F9" isn't one of the turbines`
-  expect complaint("Scour survey", "Gearbox oil") == `jobs[6]: "Gearbox oil at A2" is listed twice`
-  expect complaint("Scour survey", "gearbox OIL ") == `jobs[6]: "gearbox OIL at A2" is listed twice`
-  expect complaint("Bolt check", "Gearbox oil") == "nothing"
-  expect complaint(`"diving"`, `"diving", "diving"`)
+  expect complaint(example.replace("Scour survey", "Gearbox oil"))
+    == `jobs[6]: "Gearbox oil at A2" is listed twice`
+  expect complaint(example.replace("Scour survey", "gearbox OIL "))
+    == `jobs[6]: "gearbox OIL at A2" is listed twice`
+  expect complaint(example.replace("Bolt check", "Gearbox oil")) == "nothing"
+  expect complaint(example.replace(`"diving"`, `"diving", "diving"`))
     == `jobs[6].skills[1]: "diving" is listed twice`
-  expect complaint("Gus", each(" ", `\t`, `\u200e`))
+  expect complaint(example.replace("Gus", each(" ", `\t`, `\u200e`)))
     == "technicians[6].name: must be one line of text that isn't blank"
 }
 
 test "a number has to be in range, and is never rounded" {
-  expect complaint(`"speed_knots": 20`, `"speed_knots": 0`)
+  expect complaint(example.replace(`"speed_knots": 20`, `"speed_knots": 0`))
     == "boat.speed_knots: must be more than 0 and at most 1000"
-  expect complaint(`"people": 3`, `"people": 0`) == "jobs[5].people: must be 1 to 1000000"
-  expect complaint("2.1", "-2.1") == "waves_m.16:00: must be at least 0"
-  expect complaint(`_m": 1.5`, `_m": 1.495`)
+  expect complaint(example.replace(`"people": 3`, `"people": 0`))
+    == "jobs[5].people: must be 1 to 1000000"
+  expect complaint(example.replace("2.1", "-2.1")) == "waves_m.16:00: must be at least 0"
+  expect complaint(example.replace(`_m": 1.5`, `_m": 1.495`))
     == "wave_limit_m: must have at most 2 digits after the point"
-  expect complaint(`"speed_knots": 20`, `"speed_knots": 19.95`)
+  expect complaint(example.replace(`"speed_knots": 20`, `"speed_knots": 19.95`))
     == "boat.speed_knots: must have at most 1 digits after the point"
-  expect complaint("2.1", "1.504") == "waves_m.16:00: must have at most 2 digits after the point"
+  expect complaint(example.replace("2.1", "1.504"))
+    == "waves_m.16:00: must have at most 2 digits after the point"
 }
 
 test "no field has a default but a job's priority" {
@@ -115,13 +128,13 @@ test "no field has a default but a job's priority" {
     `, "skills": ["diving"]`,
     `, "skills": ["rope access"]`,
   )
-  expect complaint(field, "").ends_with(": is needed")
+  expect complaint(example.replace(field, "")).ends_with(": is needed")
 }
 
 test "a misspelled field or broken JSON is refused" {
-  expect complaint("priority", "priorty")
+  expect complaint(example.replace("priority", "priorty"))
     == "jobs[0].priorty: line 29: priorty isn't allowed here. Did you mean priority?"
-  expect complaint("2.1", "2.1,")
+  expect complaint(example.replace("2.1", "2.1,"))
     == "the day: must be JSON, but has a syntax error at line 11, column 3"
 }
 
@@ -152,8 +165,9 @@ test "two jobs are refused just if they share both a name and a turbine" {
 }
 
 test "a character that can't be seen doesn't make a new name" {
-  expect complaint("Gus", `Ann\u200b`) == "technicians[6]: \"Ann\u{200b}\" is listed twice"
-  expect complaint("Gus", `\u200b`)
+  expect complaint(example.replace("Gus", `Ann\u200b`))
+    == "technicians[6]: \"Ann\u{200b}\" is listed twice"
+  expect complaint(example.replace("Gus", `\u200b`))
     == "technicians[6].name: must be one line of text that isn't blank"
   expect parse(example.replace(`["high voltage"]`, `["high\u00a0voltage"]`)) == parse(example)
 }
@@ -169,13 +183,14 @@ test "every kind of space is a space, and what's invisible is nothing" {
     if not (c.is_space() or unicode.is_default_ignorable(c)) { continue }
     if is_control(c) { continue }
     looks_like = if c.is_space() { " " } else { "" }
-    expect complaint(`"Gus"`, json.quote("{c} {c}")).ends_with("isn't blank")
+    expect complaint(example.replace(`"Gus"`, json.quote("{c} {c}"))).ends_with("isn't blank")
 
     twins = example
       .replace(`"Ann"`, json.quote("Jo{looks_like}Ann"))
       .replace(`"Gus"`, json.quote("{c}Jo{c}{c}Ann{c}"))
     expect parse(twins) fails Mistake { field: "technicians[6]", .. }
-    expect complaint(`"Scour survey"`, json.quote("Gearbox {c}oil")).ends_with("is listed twice")
+    expect complaint(example.replace(`"Scour survey"`, json.quote("Gearbox {c}oil")))
+      .ends_with("is listed twice")
     pasted = example
       .replace(`["high voltage"]`, "[{json.quote("high {c}voltage")}]")
       .replace(`"turbine": "A2"`, "\"turbine\": {json.quote("{c}A2")}")
@@ -190,24 +205,27 @@ test "a day at sea is read just as it was written" (seed: u32) {
 
 const replan: Str = embed "../examples/replan.json"
 
-// Returns what's wrong with the example of a replan, once `from` is replaced by `to` in its
-// `so_far`.
-fn complaint_at_sea(from: Str, to: Str) -> Text {
+// The example of a replan, with `from` replaced by `to` only in its `so_far`.
+fn changed_so_far(from: Str, to: Str) -> Text {
   (before, some(so_far)) = replan.cut_text(`"so_far"`) else panic("it has one")
-  _ = parse(before + `"so_far"` + so_far.replace(from, to)) catch e { return "{e}" }
-  "nothing"
+  before + `"so_far"` + so_far.replace(from, to)
 }
 
 test "so_far names only people, turbines and jobs that the day has" {
-  expect complaint_at_sea("Fay", "Flo") == `so_far.aboard[1]: "Flo" isn't one of the technicians`
-  expect complaint_at_sea("Eli", "Ed") == `so_far.out[1].team[1]: "Ed" isn't one of the technicians`
-  expect complaint_at_sea(`at": "B3"`, `at": "Harbour"`)
+  expect complaint(changed_so_far("Fay", "Flo"))
+    == `so_far.aboard[1]: "Flo" isn't one of the technicians`
+  expect complaint(changed_so_far("Eli", "Ed"))
+    == `so_far.out[1].team[1]: "Ed" isn't one of the technicians`
+  expect complaint(changed_so_far(`at": "B3"`, `at": "Harbour"`))
     == `so_far.boat_at: "Harbour" isn't one of the turbines`
-  expect complaint_at_sea("A2", "A9") == `so_far.out[1].turbine: "A9" isn't one of the turbines`
-  expect complaint_at_sea("A2", "B1") == `so_far.out[1]: "Gearbox oil at B1" isn't one of the jobs`
-  expect complaint_at_sea("Yaw", "Pitch")
+  expect complaint(changed_so_far("A2", "A9"))
+    == `so_far.out[1].turbine: "A9" isn't one of the turbines`
+  expect complaint(changed_so_far("A2", "B1"))
+    == `so_far.out[1]: "Gearbox oil at B1" isn't one of the jobs`
+  expect complaint(changed_so_far("Yaw", "Pitch"))
     == `so_far.done[0]: "Pitch sensor at B3" isn't one of the jobs`
-  expect complaint_at_sea(each("Gearbox oil", "Fay", "A2"), each("", " ")).ends_with("isn't blank")
+  expect complaint(changed_so_far(each("Gearbox oil", "Fay", "A2"), each("", " ")))
+    .ends_with("isn't blank")
 }
 
 test "its names are compared like any others" {
@@ -219,24 +237,25 @@ test "its names are compared like any others" {
 }
 
 test "it names nobody and no job twice" {
-  expect complaint_at_sea("Fay", "dee") == `so_far.aboard[1]: "dee" is listed twice`
+  expect complaint(changed_so_far("Fay", "dee")) == `so_far.aboard[1]: "dee" is listed twice`
   for twin in ["Dee", "Ann", "Cai"] {
-    expect complaint_at_sea("Eli", twin) == "so_far.out[1].team[1]: \"{twin}\" is listed twice"
+    expect complaint(changed_so_far("Eli", twin))
+      == "so_far.out[1].team[1]: \"{twin}\" is listed twice"
   }
 
   gearbox = `"Gearbox oil", "turbine": "A2"`
-  expect complaint_at_sea(`"Converter fault", "turbine": "A1"`, gearbox)
+  expect complaint(changed_so_far(`"Converter fault", "turbine": "A1"`, gearbox))
     == `so_far.out[1]: "Gearbox oil at A2" is listed twice`
-  expect complaint_at_sea(`"Yaw sensor", "turbine": "B3"`, gearbox)
+  expect complaint(changed_so_far(`"Yaw sensor", "turbine": "B3"`, gearbox))
     == `so_far.done[0]: "Gearbox oil at A2" is listed twice`
-  expect complaint_at_sea(`"done": [`, `"done": [{"job": "Yaw sensor", "turbine": "B3"}, `)
+  expect complaint(changed_so_far(`"done": [`, `"done": [{"job": "Yaw sensor", "turbine": "B3"}, `))
     == `so_far.done[1]: "Yaw sensor at B3" is listed twice`
 }
 
 test "no team is empty, and everyone has a seat" {
-  expect complaint_at_sea(`"Cai", "Eli"`, "")
+  expect complaint(changed_so_far(`"Cai", "Eli"`, ""))
     == `so_far.out[1].team: "Gearbox oil" has an empty team`
-  expect complaint_at_sea(`"Eli"`, `"Eli", "Gus"`)
+  expect complaint(changed_so_far(`"Eli"`, `"Eli", "Gus"`))
     == "so_far: has 7 passengers, which is more than the boat's seats (6)"
 }
 
@@ -250,9 +269,10 @@ test "its fields are all required, and its times are HH:MM" {
     `, "turbine": "B3"`,
     ",\n    " + `"done": [{"job": "Yaw sensor", "turbine": "B3"}]`,
   )
-  expect complaint_at_sea(field, "").ends_with(": is needed")
-  expect complaint_at_sea("10:30", "10.30") == `so_far.now: "10.30" isn't a time such as 07:30`
-  expect complaint_at_sea("14:00", "2pm")
+  expect complaint(changed_so_far(field, "")).ends_with(": is needed")
+  expect complaint(changed_so_far("10:30", "10.30"))
+    == `so_far.now: "10.30" isn't a time such as 07:30`
+  expect complaint(changed_so_far("14:00", "2pm"))
     == `so_far.out[1].ready_at: "2pm" isn't a time such as 07:30`
 }
 
@@ -267,18 +287,11 @@ fn moored_replan() -> Text {
   replan.replace(`"so_far"`, "\"mooring\": {buoy}, \"so_far\"")
 }
 
-// Returns what's wrong with the example of a replan, once it has a mooring and `from` is replaced
-// by `to`.
-fn complaint_with_mooring(from: Str, to: Str) -> Text {
-  _ = parse(moored_replan().replace(from, to)) catch e { return "{e}" }
-  "nothing"
-}
-
 test "boat_at may name the mooring, if there is one" {
   read = parse(moored_replan().replace(`at": "B3"`, `at": " buoy"`))
   site = Site { name: "Buoy", position: Position { east: 25_000, north: 7000 } }
   expect read.mooring == Mooring { site, min_stay_minutes: 30 } and read.so_far?.boat_at == site
-  expect complaint_at_sea(`at": "B3"`, `at": "Buoy"`)
+  expect complaint(changed_so_far(`at": "B3"`, `at": "Buoy"`))
     == `so_far.boat_at: "Buoy" isn't one of the turbines`
 }
 
@@ -287,24 +300,26 @@ test "a mooring of null is the same as none" {
 }
 
 test "the mooring isn't a turbine" {
-  expect complaint_with_mooring("Buoy", "b1 ") == `mooring.name: "b1 " is a turbine's name`
-  expect complaint_with_mooring("Buoy", "Harbour") == "nothing"
-  expect complaint_with_mooring(`"turbine": "F9"`, `"turbine": "BUOY"`)
+  expect complaint(moored_replan().replace("Buoy", "b1 "))
+    == `mooring.name: "b1 " is a turbine's name`
+  expect complaint(moored_replan().replace("Buoy", "Harbour")) == "nothing"
+  expect complaint(moored_replan().replace(`"turbine": "F9"`, `"turbine": "BUOY"`))
     == `jobs[4].turbine: "BUOY" is the mooring, where no job can be`
-  expect complaint_with_mooring(`"A2", "team"`, `"Buoy", "team"`)
+  expect complaint(moored_replan().replace(`"A2", "team"`, `"Buoy", "team"`))
     == `so_far.out[1].turbine: "Buoy" isn't one of the turbines`
 }
 
 test "the least stay is a whole number of at least 1" {
-  expect complaint_with_mooring(": 30}", ": {each("0", "-1", "1.5", `"30"`, "null")}}")
+  expect complaint(moored_replan().replace(": 30}", ": {each("0", "-1", "1.5", `"30"`, "null")}}"))
     .starts_with("mooring.min_stay_minutes: ")
-  expect complaint_with_mooring(": 30}", ": {each(1, 1441, Int.max_value())}}") == "nothing"
+  expect complaint(moored_replan().replace(": 30}", ": {each(1, 1441, Int.max_value())}}"))
+    == "nothing"
 }
 
 test "the mooring's fields are all required" {
   field =
     each(`"name": "Buoy",`, `"east_m": 25000,`, `"north_m": 7000,`, `, "min_stay_minutes": 30`)
-  expect complaint_with_mooring(field, "").ends_with(": is needed")
+  expect complaint(moored_replan().replace(field, "")).ends_with(": is needed")
 }
 
 // Writes the file once for each name or skill in it, with `change` made to just that one.
@@ -318,12 +333,6 @@ fn with_each_name_changed(file: Str, change: fn(Str) -> Text) -> List<Text> {
   }
 
   files
-}
-
-// The day, or else the error, which may quote a name.
-fn outcome(file: Str) -> (Day?, Text) {
-  read = parse(file) catch e { return (none, "{e}") }
-  (read, "")
 }
 
 // One of these is right, and each of the others has a mistake that's told by a name.
@@ -368,14 +377,14 @@ test "any other control character is refused in any name or skill, by its code" 
     c = Char.of(code) else continue
     if not is_control(c) { continue }
     ending = ": must be one line of text, but has the character U+{Int(code).hex(4).upper_ascii()}"
-    expect complaint(`"Gus"`, json.quote("{c}")) == "technicians[6].name{ending}"
+    expect complaint(example.replace(`"Gus"`, json.quote("{c}"))) == "technicians[6].name{ending}"
     for file in with_each_name_changed(moored_replan(), name => "\u{200e}{name}{c}\u{1}") {
-      expect outcome(file).1.ends_with(ending)
+      expect complaint(file).ends_with(ending)
     }
   }
 }
 
 test "the code is found past quotes in the name, and in a file with a byte-order mark" {
   file = each("", "\u{feff}") + example.replace("Gus", `\"G\\\"\r\\`)
-  expect outcome(file).1.ends_with("U+000D")
+  expect complaint(file).ends_with("U+000D")
 }

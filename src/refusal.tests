@@ -40,7 +40,7 @@ test "with nobody out, the boat only has to get home" {
   expect find(resumed(rough, "17:31", 30, [0], [])) == :back_by
 }
 
-// A slow model, from the ticket's words. It sails every order.
+// A slow model of the three causes that README.md lists. It sails every order.
 fn cause_by_trying_all(day: Day) -> Cause? {
   so_far = day.so_far else panic("the boat is at sea")
   var is_near = false, is_calm = false, is_home = false, soonest = Int.max_value()

@@ -186,6 +186,11 @@ pub fn minutes_between(day: Day, a: Position, b: Position) -> Int {
   (metres * 60.0 / (1852.0 * F64(day.boat.speed))).ceil().to_int() else panic("it's finite")
 }
 
+// Likewise, this reads the forecast without the program's own functions.
+pub fn is_calm_hour(day: Day, hour: Int) -> Bool {
+  hour < 24 and day.sea.forecast[hour] is some(height) and height <= day.sea.limit
+}
+
 fn random_skills(chance: F64, edit rng: Rng) -> List<Text> {
   var skills = List<Text>()
   for skill in ["wiring", "gears", "ropes"] {

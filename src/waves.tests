@@ -1,3 +1,5 @@
+import ./samples { at }
+
 // It's calm from 07:00 to 09:00 and from 10:00 to 13:00. The forecast has only those hours and the
 // rough one between them.
 fn two_spells() -> Sea {
@@ -6,8 +8,6 @@ fn two_spells() -> Sea {
   for offset, height in heights { sea.forecast[7 + offset] = height }
   sea
 }
-
-fn at(time: Str) -> Minute { clock.parse(time) else panic("that's a time") }
 
 test "waves at the limit are calm, and one minute of a rougher hour isn't" {
   expect two_spells().is_calm(at("07:00"), at("09:00"))
