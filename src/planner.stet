@@ -45,7 +45,7 @@ fn search(day: Day, rounds: Size) -> Route {
   var best = fetching.first_route(day)
   if not jobs.is_empty() { add_jobs(day, edit best, jobs, rounds, edit rng) }
 
-  // A team that's fetched sooner may be free for another job.
+  // A team that's picked up sooner may be free for another job.
   while best.hasten_pickups(day) {
     fill(day, edit best, jobs, least_skilled_first(day), edit rng)
   }

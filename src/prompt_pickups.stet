@@ -1,4 +1,4 @@
-// Fetches a team that has finished at an earlier point of the route, where that delays nothing.
+// Picks up a team that has finished at an earlier point of the route, where that delays nothing.
 //
 // Such a move only shortens that team's stay, so it can't break a safety rule or take anyone from a
 // later job. All that it can cost is sailing.
@@ -72,7 +72,6 @@ fn arrival(day: Day, calls: [Call], job: JobId) -> Size {
 // losing any work. The return is then no later either, since no detour is quicker.
 fn delays_nothing(day: Day, calls: [Call]) -> Bool {
   var retimed = copy calls
-  fetch_when_ready(day, edit retimed)
-  set_earliest_times(day, edit retimed, day.so_far?.out.size else 0) is not none
+  set_earliest_times(day, edit retimed, cutoffs: calls.map(call => call.starts)) is not none
     and every at, call in retimed { call.starts <= calls[at].starts }
 }

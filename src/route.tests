@@ -124,19 +124,20 @@ test "an order is timed whenever it fits, and nobody who's cut short could have 
     calls.insert(rng.between(off + 1, calls.size), Call { action: :pick_up, job: id })
   }
 
-  fits = set_earliest_times(at_sea, edit calls, 2) is not none
+  at_once = calls.map(_ => Minute(0))
+  fits = set_earliest_times(at_sea, edit calls, at_once) is not none
   expect (schedule(at_sea, edit calls) is not none) == fits
   for index, call in calls {
     if fits and at_sea.team_out(call.job) is some(out) and call.starts < out.ready_at {
-      var later = copy calls
-      later[index].starts += 1
-      expect set_earliest_times(at_sea, edit later, 2) is none
+      var retimed = copy calls, cutoffs = calls.map(one => one.starts)
+      cutoffs[index] += 1
+      expect set_earliest_times(at_sea, edit retimed, cutoffs) is none
     }
   }
 }
 
 test "a pickup is moved up just if no other call is then later" {
-  // Ann finishes at 08:40, and is fetched last.
+  // Ann finishes at 08:40, and is picked up last.
   var waiting = calm_day([job(30, 60), job(35, 60)])
   var made = route_with(waiting, 1, 1)
   expect times(made) == "07:30 07:45 08:55 09:10"
