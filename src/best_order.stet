@@ -5,13 +5,21 @@
 import ./day { Day, JobId }
 import ./refusal
 
+// Of the jobs that are cut short. Less is better, and priority outranks work.
+data Loss {
+  priority: Int = 0,
+  work: Int = 0,  // in person-minutes
+}
+
+Loss is Ordered
+
 // The last few pickups of an order, each put off for as long as the sea and `back_by` allow.
 data Ending {
   order: List<JobId>,
-  latest: Int,       // when the first of them has to start
-  lost: (Int, Int),  // the priority and then the person-minutes of the jobs that are cut short
-  way_home: Int,     // minutes from the start of the first to the harbour, with no waiting
-  returns: Int,      // the soonest that the boat is home, given the waits for these teams
+  latest: Int,  // when the first of them has to start
+  lost: Loss,
+  way_home: Int,  // minutes from the start of the first to the harbour, with no waiting
+  returns: Int,   // the soonest that the boat is home, given the waits for these teams
 }
 
 // Whichever pickups go before it, this makes as good a plan as the other would.
@@ -47,7 +55,7 @@ pub fn find(day: Day) -> List<JobId>? {
         home = Ending {
           order: [],
           latest: min(day.back_by, rough + leg),
-          lost: (0, 0),
+          lost: Loss {},
           way_home: 0,
           returns: 0,
         }
@@ -85,7 +93,10 @@ fn extend(day: Day, edit kept: List<Ending>, job: JobId, step: Int, rest: Ending
   var longer = Ending {
     order: [],
     latest,
-    lost: (rest.lost.0 + priority_lost, rest.lost.1 + out.team.size * minutes_left),
+    lost: Loss {
+      priority: rest.lost.priority + priority_lost,
+      work: rest.lost.work + out.team.size * minutes_left,
+    },
     way_home,
     returns: max(rest.returns, max(reached, out.ready_at - minutes_left) + way_home),
   }

@@ -9,6 +9,7 @@ import ./layovers
 import ./obstacles
 import ./refusal { Cause }
 import ./route { Route }
+import ./score { Score, person_minutes }
 import ./small_days
 import ./timetable { Timetable }
 
@@ -34,8 +35,10 @@ pub fn plan_day(day: Day, rounds: Size) -> Timetable {
 
 fn try_every_route(day: Day, edit best: Route) {
   for rival in small_days.every_route(day) {
+    if not Score.of(day, rival).beats(Score.of(day, best)) { continue }
+
     // One that keeps a team waiting is passed over, since the one without that wait is listed too.
-    if score(day, rival) > score(day, best) and not rival.keeps_a_team_waiting(day) { best = rival }
+    if not rival.keeps_a_team_waiting(day) { best = rival }
   }
 }
 
@@ -46,6 +49,10 @@ fn search(day: Day, rounds: Size) -> Route {
   if not jobs.is_empty() { add_jobs(day, edit best, jobs, rounds, edit rng) }
 
   // A team that's picked up sooner may be free for another job.
+  //
+  // This stops, because `fill` only ever adds jobs, and the day has only so many. Between those,
+  // each move either gives a team that's cut short more time to work, or else makes a pickup
+  // earlier and nothing later. No move takes work away, so neither can go on for ever.
   while best.hasten_pickups(day) {
     fill(day, edit best, jobs, least_skilled_first(day), edit rng)
   }
@@ -58,9 +65,11 @@ fn add_jobs(day: Day, edit best: Route, jobs: [JobId], rounds: Size, edit rng: R
   var current = copy best
   for _ in 0..rounds {
     changed = shaken(day, current, jobs, edit rng)
-    new_score = score(day, changed)
-    if new_score > score(day, best) { best = changed }
-    if new_score >= score(day, current) or rng.chance(chance_of_worse) { current = changed }
+    new_score = Score.of(day, changed)
+    if new_score.beats(Score.of(day, best)) { best = changed }
+    if not Score.of(day, current).beats(new_score) or rng.chance(chance_of_worse) {
+      current = changed
+    }
   }
 
   // A round offers room to only some of the jobs, so this offers it to them all.
@@ -121,28 +130,6 @@ fn shaken(day: Day, take route: Route, jobs: [JobId], edit rng: Rng) -> Route {
 
   fill(day, edit route, offered, roster, edit rng)
   route
-}
-
-// Higher is better, and each part outranks all that follow it.
-fn score(day: Day, route: Route) -> [Int; 8] {
-  planned = route.teams.keys()
-  different_teams = Set.of(route.teams.values()).size
-  [
-    -route.timing.priority_lost,
-    planned.sum(job => day.jobs[job].priority) - route.timing.priority_lost,
-    planned.sum(job => person_minutes(day, job)) - route.timing.work_lost,
-    -route.timing.returns,
-    -route.passengers(day).size,
-    -different_teams,
-    -route.timing.sailing_minutes,
-    -route.timing.lateness,
-  ]
-}
-
-// The work that's still to be done.
-fn person_minutes(day: Day, job: JobId) -> Int {
-  out = day.team_out(job) else return day.jobs[job].people * day.jobs[job].minutes
-  out.team.size * max(out.ready_at - day.start().1, 0)
 }
 
 // This order keeps specialists free for the jobs that need them.

@@ -116,7 +116,7 @@ test "a team is kept together where that costs nothing" {
 }
 
 // Does the first two jobs in the given order, and then the third, which has to wait for the sea.
-fn score_of(order: [JobId; 2], people: [PersonId; 2]) -> [Int; 8] {
+fn score_of(order: [JobId; 2], people: [PersonId; 2]) -> Score {
   var waiting = calm_day([job(30, 20), job(40, 20), job(50, 200, 2)])
   waiting.sea.forecast[12] = 2
   var made = Route.empty(waiting)
@@ -124,12 +124,12 @@ fn score_of(order: [JobId; 2], people: [PersonId; 2]) -> [Int; 8] {
   made.add(waiting, order[1], Slot { drop_off: 2, pick_up: 2 }, [people[1]])
   made.add(waiting, 2, Slot { drop_off: 4, pick_up: 4 }, [0, 1])
   expect made.timing.returns == at("17:30")
-  score(waiting, made)
+  Score.of(waiting, made)
 }
 
 test "fewer different teams count before less sailing, which comes last" {
-  expect score_of([1, 0], [0, 0]) > score_of([0, 1], [0, 1])
-  expect score_of([0, 1], [0, 0]) > score_of([1, 0], [0, 0])
+  expect score_of([1, 0], [0, 0]).beats(score_of([0, 1], [0, 1]))
+  expect score_of([0, 1], [0, 0]).beats(score_of([1, 0], [0, 0]))
 }
 
 test "a route's score is that of the plan that it becomes" (seed: u32) {
@@ -143,16 +143,16 @@ test "a route's score is that of the plan that it becomes" (seed: u32) {
     under_way += minutes_between(busy, places[leg - 1].position, places[leg].position)
   }
 
-  expect score(busy, found) == [
-    0,
-    done.sum(stop => busy.jobs[stop.job].priority),
-    done.sum(stop => stop.team.size * busy.jobs[stop.job].minutes),
-    -made.returns,
-    -made.passengers.size,
-    -Set.of(done.map(stop => stop.team.sorted())).size,
-    -under_way,
-    0,
-  ]
+  expect Score.of(busy, found) == Score {
+    priority_lost: 0,
+    priority_done: done.sum(stop => busy.jobs[stop.job].priority),
+    work_done: done.sum(stop => stop.team.size * busy.jobs[stop.job].minutes),
+    returns: made.returns,
+    passengers: made.passengers.size,
+    different_teams: Set.of(done.map(stop => stop.team.sorted())).size,
+    sailing_minutes: under_way,
+    lateness: 0,
+  }
 }
 
 // There are more jobs here than one round offers room to.

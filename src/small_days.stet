@@ -16,9 +16,13 @@ type People = u8
 // come before it.
 data Need { job: JobId, overlaps: List<Size> }
 
-// A team for each of the first few needs. `cost` counts the passengers and then the different
-// teams.
-data Staffing { teams: List<People>, cost: (Int, Int) }
+// Less is better. These are the two measures of a Score that the choice of teams decides.
+data Cost { passengers: Int, different_teams: Int }
+
+Cost is Ordered
+
+// A team for each of the first few needs.
+data Staffing { teams: List<People>, cost: Cost }
 
 pub fn is_small(day: Day) -> Bool {
   day.jobs_to_do().size <= most_jobs and day.technicians.size <= most_technicians
@@ -105,8 +109,8 @@ type Search {
 
 // Tries every team for the needs that are left. One more team never lowers the cost.
 fn Search.add_teams(edit self, passengers: People, different_teams: Int) {
-  cost = (passengers.count_ones(), different_teams)
-  if cost.0 > @seats or (@best is some(rival) and rival.cost <= cost) { return }
+  cost = Cost { passengers: passengers.count_ones(), different_teams }
+  if cost.passengers > @seats or (@best is some(rival) and rival.cost <= cost) { return }
   next = @teams.size
   if next == @needs.size {
     @best = Staffing { teams: @teams, cost }
