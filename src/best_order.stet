@@ -36,8 +36,8 @@ pub fn find(day: Day) -> List<JobId>? {
 
   jobs = day.jobs_out()
   turbines = refusal.occupied(day)
-  (boat, now) = day.start()
-  rough = day.sea.first_rough_minute(now)
+  start = day.start()
+  rough = day.sea.first_rough_minute(start.time)
   transfer = day.boat.transfer_minutes
 
   // For each set of teams, as a bit mask, these are the endings worth keeping that fetch just them,
@@ -49,7 +49,8 @@ pub fn find(day: Day) -> List<JobId>? {
       if (set >> first) & 1 == 0 { return kept }
       rest = set - (1 << first)
       others = jobs.size - set.count_ones()
-      reached = now + day.sailing_minutes(boat, turbines[first]) + others * transfer
+      reached =
+        start.time + day.sailing_minutes(start.position, turbines[first]) + others * transfer
       if rest == 0 {
         leg = day.sailing_minutes(turbines[first], day.harbour.position)
         home = Ending {
@@ -74,7 +75,7 @@ pub fn find(day: Day) -> List<JobId>? {
 
   whole = endings[endings.size - 1].flat_map(options => options)
   best = try whole.min_by(ending => {
-    leg = day.sailing_minutes(boat, day.jobs[ending.order[0]].turbine.position)
+    leg = day.sailing_minutes(start.position, day.jobs[ending.order[0]].turbine.position)
     (ending.lost, ending.returns, leg + ending.way_home)
   })
 

@@ -80,9 +80,11 @@ pub data Day {
     so_far is not some(state) or state.is_possible(boat.seats, technicians.size, jobs.size)
 
 // Where the plan begins, and the earliest time that the boat may leave there.
-pub fn Day.start(self) -> (Position, Minute) {
-  so_far = @so_far else return (@harbour.position, @leave_after)
-  (so_far.boat_at.position, so_far.now)
+pub data Start { position: Position, time: Minute }
+
+pub fn Day.start(self) -> Start {
+  so_far = @so_far else return Start { position: @harbour.position, time: @leave_after }
+  Start { position: so_far.boat_at.position, time: so_far.now }
 }
 
 // The team that's already out for this job, if there is one.

@@ -49,7 +49,7 @@ fn guessed_route(day: Day) -> Route? {
 }
 
 fn nearest_first(day: Day) -> List<JobId> {
-  var waiting = day.jobs_out(), order = List<JobId>(), place = day.start().0
+  var waiting = day.jobs_out(), order = List<JobId>(), place = day.start().position
   while waiting.find_min_by(job => day.sailing_minutes(place, day.jobs[job].turbine.position))
       is some(at) {
     place = day.jobs[waiting[at]].turbine.position
@@ -104,15 +104,15 @@ fn cost(day: Day, order: [JobId]) -> Cost {
   var calls = order.map(job => Call { action: :pick_up, job })
   if route.schedule(day, edit calls) is some(timing) { return Cost { timing } }
 
-  (boat, now) = day.start()
-  var place = boat, time: Int = now
+  start = day.start()
+  var place = start.position, time: Int = start.time
   for job in order {
     time += day.sailing_minutes(place, day.jobs[job].turbine.position) + day.boat.transfer_minutes
     place = day.jobs[job].turbine.position
   }
 
   must_leave = day.back_by - day.sailing_minutes(place, day.harbour.position)
-  Cost { overrun: time - min(day.sea.first_rough_minute(now), must_leave) }
+  Cost { overrun: time - min(day.sea.first_rough_minute(start.time), must_leave) }
 }
 
 // Tries fetching a few teams at other points of the route, which may make room for a new job.

@@ -20,8 +20,8 @@ pub type Obstacle =
 // The boat could sail straight out for a drop-off at this time, and be home in time after the
 // pickup.
 spec fn fits_the_day(day: Day, job: Job, starts: Int) -> Bool {
-  (origin, leaves) = day.start()
-  leaves + day.sailing_minutes(origin, job.turbine.position) <= starts
+  start = day.start()
+  start.time + day.sailing_minutes(start.position, job.turbine.position) <= starts
     and stay_ends(day, job, starts)
         + day.sailing_minutes(day.harbour.position, job.turbine.position)
       <= day.back_by
@@ -71,8 +71,8 @@ pub fn find(day: Day, id: JobId) -> Obstacle {
     }
   }
 
-  (origin, leaves) = day.start()
-  arrives = leaves + day.sailing_minutes(origin, job.turbine.position)
+  start = day.start()
+  arrives = start.time + day.sailing_minutes(start.position, job.turbine.position)
   way_home = day.sailing_minutes(day.harbour.position, job.turbine.position)
   stay = 2 * day.boat.transfer_minutes + job.minutes
   if arrives + stay + way_home > day.back_by { return :day_too_short }
@@ -134,7 +134,7 @@ pub proof fn no_possible_job_is_written_off(possible: Timetable, off: Size) {
     sailing.enough_time(
       day.boat.speed,
       stops[off].arrives - possible.plan.leaves,
-      day.start().0,
+      day.start().position,
       job.turbine.position,
     )
     sailing.enough_time(

@@ -167,9 +167,9 @@ pub proof fn no_way_between_is_quicker(timetable: Timetable, from: Size, to: Siz
 // So there's time to sail straight from the start to the harbour.
 pub proof fn no_way_at_all_is_quicker(timetable: Timetable) {
   spec (day, plan) = (timetable.day, timetable.plan)
-  spec (start, harbour) = (day.start().0, day.harbour.position)
+  spec (start, harbour) = (day.start().position, day.harbour.position)
 
-  claim day.start().1 + day.sailing_minutes(start, harbour) <= day.back_by
+  claim day.start().time + day.sailing_minutes(start, harbour) <= day.back_by
 
   the_boat_is_home_in_time(timetable)
   sailing.enough_time(day.boat.speed, plan.returns - plan.leaves, start, harbour)

@@ -60,6 +60,6 @@ pub fn is_aboard(day: Day, person: PersonId, stops: [Stop]) -> Bool {
 pub fn Plan.start_of_leg(self, day: Day, leg: Size) -> (Position, Minute) {
   require leg <= @stops.size
 
-  if leg == 0 { return (day.start().0, @leaves) }
+  if leg == 0 { return (day.start().position, @leaves) }
   (@stops[leg - 1].turbine.position, @stops[leg - 1].ends)
 }

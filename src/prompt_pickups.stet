@@ -62,7 +62,8 @@ fn may_fit_an_earlier_spell(day: Day, calls: [Call], ends: Size) -> Bool {
 // How soon the boat could be at a job's turbine, after making these calls.
 fn arrival(day: Day, calls: [Call], job: JobId) -> Size {
   turbine = day.jobs[job].turbine.position
-  last = calls.last() else return day.start().1 + day.sailing_minutes(day.start().0, turbine)
+  last =
+    calls.last() else return day.start().time + day.sailing_minutes(day.start().position, turbine)
   last.starts
     + day.boat.transfer_minutes
     + day.sailing_minutes(day.jobs[last.job].turbine.position, turbine)

@@ -23,14 +23,14 @@ pub fn find(day: Day) -> Cause? {
 
   claim result is not some(:not_found)
 
-  (boat, now) = day.start()
+  start = day.start()
   turbines = occupied(day)
   if is_too_spread(day, turbines) { return :return_time }
   if turbines.is_empty() {
-    return if is_home_in_time(day, boat, now) { none } else { :back_by }
+    return if is_home_in_time(day, start.position, start.time) { none } else { :back_by }
   }
 
-  rough = day.sea.first_rough_minute(now)
+  rough = day.sea.first_rough_minute(start.time)
   ends = soonest_ends(day, turbines)[(1 << turbines.size) - 1]
   all_aboard = ends.min() else panic("a team is out")
   if all_aboard > rough { return :too_rough(all_aboard) }
@@ -51,7 +51,7 @@ pub fn occupied(day: Day) -> List<Position> {
 // Whichever of two turbines is visited first, the other is still occupied.
 pub fn is_too_spread(day: Day, turbines: [Position]) -> Bool {
   turbines.any(turbine => {
-    not day.is_within_return_time(day.start().0, turbine)
+    not day.is_within_return_time(day.start().position, turbine)
       or turbines.any(other => not day.is_within_return_time(other, turbine))
   })
 }
@@ -111,15 +111,16 @@ fn soonest_end(
 
   claim beats_every_way_after(day, turbines, soonest[before], before, last, result)
 
-  (boat, now) = day.start()
+  start = day.start()
   var arrives: Size? = if before == 0 {
-    now + day.sailing_minutes(boat, turbines[last])
+    start.time + day.sailing_minutes(start.position, turbines[last])
   } else {
     none
   }
 
   for previous, end in soonest[before] {
-    invariant before != 0 or arrives == now + day.sailing_minutes(boat, turbines[last])
+    invariant before != 0
+      or arrives == start.time + day.sailing_minutes(start.position, turbines[last])
     invariant every earlier in 0..previous {
       if is_member(before, earlier) {
         arrives is some(time)

@@ -11,12 +11,12 @@ spec fn beats_every_way_after(
   last: Size,
   end: Int,
 ) -> Bool {
-  spec (boat, now) = day.start()
+  spec start = day.start()
   spec arrives = end - day.boat.transfer_minutes
 
   last < turbines.size
     and row.size == turbines.size
-    and (before != 0 or arrives <= now + day.sailing_minutes(boat, turbines[last]))
+    and (before != 0 or arrives <= start.time + day.sailing_minutes(start.position, turbines[last]))
     and every previous in 0..turbines.size {
       not is_member(before, previous)
         or arrives <= row[previous] + day.sailing_minutes(turbines[previous], turbines[last])
@@ -188,7 +188,12 @@ proof fn no_plan_beats_the_table(
   } else {
     timetable.no_way_out_is_quicker(possible, at)
     timetable.the_boat_is_home_in_time(possible)
-    sailing.enough_time(day.boat.speed, stop.arrives - day.start().1, day.start().0, turbines[team])
+    sailing.enough_time(
+      day.boat.speed,
+      stop.arrives - day.start().time,
+      day.start().position,
+      turbines[team],
+    )
   }
 }
 
@@ -223,7 +228,7 @@ proof fn no_plan_is_too_spread(possible: Timetable, turbines: [Position], one: S
 
   require are_occupied(day, turbines), one < turbines.size, other < turbines.size
 
-  claim day.is_within_return_time(day.start().0, turbines[one])
+  claim day.is_within_return_time(day.start().position, turbines[one])
   claim day.is_within_return_time(turbines[other], turbines[one])
 
   every_team_has_its_stop(possible, turbines)
@@ -244,7 +249,7 @@ proof fn some_order_is_in_time(possible: Timetable, turbines: [Position], soones
   require soonest.size == 1 << turbines.size, is_never_late(day, turbines, soonest)
 
   claim any last in 0..turbines.size {
-    ends[last] <= day.sea.first_rough_minute(day.start().1)
+    ends[last] <= day.sea.first_rough_minute(day.start().time)
       and ends[last] + day.sailing_minutes(turbines[last], day.harbour.position) <= day.back_by
   }
 
@@ -253,7 +258,7 @@ proof fn some_order_is_in_time(possible: Timetable, turbines: [Position], soones
   only_one_set_has_all(fetched(day, stops, stops.size), turbines.size)
   if last_fetch(day, stops, stops.size) is some(at) and team_of(day, stops[at]) is some(last) {
     no_plan_beats_the_table(possible, turbines, soonest, at, last)
-    prove day.sea.stays_calm(day.start().1, stops[at].ends)
+    prove day.sea.stays_calm(day.start().time, stops[at].ends)
     timetable.no_way_home_is_quicker(possible, at)
     timetable.the_boat_is_home_in_time(possible)
     sailing.enough_time(
@@ -276,9 +281,10 @@ pub proof fn no_possible_day_is_refused(possible: Timetable) {
   timetable.no_way_at_all_is_quicker(possible)
   if occupied(day) returns turbines {
     prove every one in 0..turbines.size {
-      day.is_within_return_time(day.start().0, turbines[one]) and every other in 0..turbines.size {
-        day.is_within_return_time(turbines[other], turbines[one])
-      }
+      day.is_within_return_time(day.start().position, turbines[one])
+        and every other in 0..turbines.size {
+          day.is_within_return_time(turbines[other], turbines[one])
+        }
     } by {
       no_plan_is_too_spread(possible, turbines, one, one)
       prove every other in 0..turbines.size {

@@ -28,7 +28,7 @@ pub fn no_safe_plan(day: Day, cause: Cause) -> Text {
         "no safe plan: return time: an occupied turbine is too far from the boat, or from another"
       :too_rough(all_aboard) => {
         soonest = clock.format(all_aboard)
-        rough = clock.format(day.sea.first_rough_minute(day.start().1))
+        rough = clock.format(day.sea.first_rough_minute(day.start().time))
         "no safe plan: too rough: everyone could be aboard by {soonest} at the earliest, but the sea is over the limit, or has no forecast, from {rough}"
       }
       :back_by => "no safe plan: back_by: the boat can't be home by {clock.format(day.back_by)}"
@@ -52,7 +52,7 @@ fn summary(day: Day, plan: Plan) -> Text {
 fn missing_hours(day: Day) -> Text {
   var lines = ""
   for (from, to) in day.sea.gaps() {
-    if max(from, day.start().1) >= min(to, day.back_by) { continue }
+    if max(from, day.start().time) >= min(to, day.back_by) { continue }
     hours = "{clock.format(from)}-{clock.format(to)}"
     lines.add("No forecast for {hours}, so that counts as too rough.\n")
   }

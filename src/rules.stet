@@ -129,7 +129,7 @@ fn stays_are_calm(day: Day, stops: [Stop]) -> Bool {
 }
 
 fn is_calm_until_fetched(day: Day, stops: [Stop]) -> Bool {
-  every_fetch(day, stops, on => day.sea.is_calm(day.start().1, stops[on].ends))
+  every_fetch(day, stops, on => day.sea.is_calm(day.start().time, stops[on].ends))
 }
 
 fn boat_stays_near(day: Day, stops: [Stop]) -> Bool {
@@ -156,7 +156,7 @@ fn boat_is_near_until_fetched(day: Day, stops: [Stop]) -> Bool {
   claim if result {
     every on in 0..stops.size {
       if is_fetch(day, stops[on]) {
-        day.is_within_return_time(day.start().0, stops[on].turbine.position)
+        day.is_within_return_time(day.start().position, stops[on].turbine.position)
           and every at in 0..on + 1 {
             day.is_within_return_time(stops[at].turbine.position, stops[on].turbine.position)
           }
@@ -166,7 +166,7 @@ fn boat_is_near_until_fetched(day: Day, stops: [Stop]) -> Bool {
 
   every_fetch(day, stops, on => {
     occupied = stops[on].turbine.position
-    day.is_within_return_time(day.start().0, occupied) and every at in 0..on + 1 {
+    day.is_within_return_time(day.start().position, occupied) and every at in 0..on + 1 {
       day.is_within_return_time(stops[at].turbine.position, occupied)
     }
   })

@@ -44,5 +44,5 @@ pub fn Score.of(day: Day, route: Route) -> Score {
 // The work that's still to be done.
 pub fn person_minutes(day: Day, job: JobId) -> Int {
   out = day.team_out(job) else return day.jobs[job].people * day.jobs[job].minutes
-  out.team.size * max(out.ready_at - day.start().1, 0)
+  out.team.size * max(out.ready_at - day.start().time, 0)
 }

@@ -41,13 +41,13 @@ pub fn schedule(day: Day, edit calls: [Call]) -> Timing? {
 //
 // This and the steps below are inline, since the search spends most of its time here.
 inline fn set_earliest_times(day: Day, edit calls: [Call], cutoffs: [Minute]) -> Timing? {
-  (origin, began) = day.start()
-  var boat = Progress { place: origin, now: began }
+  start = day.start()
+  var boat = Progress { place: start.position, now: start.time }
 
   // An outing that's under way can't be put off.
   if day.so_far is some(so_far) and not so_far.out.is_empty() {
     _ = try boat.make_outing(day, edit calls, cutoffs, so_far.out.size)
-    if not day.sea.is_calm(began, boat.now) { return none }
+    if not day.sea.is_calm(start.time, boat.now) { return none }
   }
 
   // Any other takes equally long whenever it starts. So it's timed first, and then put off whole.
