@@ -131,27 +131,9 @@ fn decode(source: [u8]) -> DayEntry {
   json.decode_strict<DayEntry>(source) catch e {
     fail Mistake {
       field: if e.path.is_empty() { "the day" } else { e.path },
-      problem: problem_with(source, e),
+      problem: "{e.reason}",
     }
   }
-}
-
-// A control character can't be seen, so this gives its code. The JSON reader can only give a rule.
-fn problem_with(source: [u8], error: json.Error) -> Text {
-  reason = "{error.reason}"
-  if reason != names.rule { return reason }
-  written = string_at(source, error.offset else panic("a value was rejected"))
-  refused = names.refused_char(written) else return reason
-  "must be one line of text, but has the character U+{Int(refused).hex(4).upper_ascii()}"
-}
-
-fn string_at(source: [u8], start: Size) -> Text {
-  for end in start + 1..source.size {
-    if source[end] != '"' { continue }
-    if json.unquote(source[start..end + 1].utf8_lossy()) is some(text) { return text }
-  }
-
-  panic("the JSON reader has read a string here")
 }
 
 pub fn parse(source: [u8]) -> Day {

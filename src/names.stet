@@ -1,4 +1,6 @@
 // A name or a skill, as it's read from the day's file. It has often been pasted there.
+import format { Levels, Reader, Writer }
+import json { Json }
 import unicode
 
 pub type Name { pub readonly text: Text } where is_name(text)
@@ -8,17 +10,36 @@ fn is_name(text: Str) -> Bool {
   not key_of(text).is_empty() and not text.chars.any(c => c.is_unsafe_to_print())
 }
 
-pub const rule = "must be one line of text that isn't blank"
+// The reader is written by hand, so that it can say which character it refuses.
+pub Name is Json {
+  fn put_to(self, edit out: json.Out, _depth: Levels) { out.put_text(@text) }
 
-pub Name is StandIn {
-  rejection = rule
+  fn get_from<I: Reader of json.In>(edit input: I, _depth: Levels) -> Name? {
+    text = tidied(try input.text())
+    if is_name(text) { return Name { text } }
+    match text.chars.first_where(c => c.is_unsafe_to_print()) {
+      some(refused) => input.is_unlike(refusals[refused])
+      none => input.is_unlike("must be one line of text that isn't blank")
+    }
 
-  fn stand_in(self) -> Text { copy @text }
-
-  fn from_stand_in(take written: Text) -> Name? {
-    text = tidied(written)
-    if is_name(text) { Name { text } } else { none }
+    none
   }
+}
+
+// A control character can't be seen, so its message gives its code. A reader only takes a message
+// that outlives it, so these are all made when the program is built.
+const refusals: Map<Char, Text> = refusal_for_each_char()
+
+fn refusal_for_each_char() -> Map<Char, Text> {
+  var messages = Map<Char, Text>()
+  for code in u32(0)..0x11_0000 {
+    if Char.of(code) is some(c) and c.is_unsafe_to_print() {
+      messages[c] =
+        "must be one line of text, but has the character U+{Int(c).hex(4).upper_ascii()}"
+    }
+  }
+
+  messages
 }
 
 pub fn Name.key(self) -> Text { key_of(@text) }
@@ -28,11 +49,6 @@ pub fn Name.key(self) -> Text { key_of(@text) }
 pub fn key_of(name: Str) -> Text {
   visible = Text.from_chars(name.chars.filter(c => not unicode.is_default_ignorable(c)))
   unicode.name_key(unicode.words(visible).join(" "))
-}
-
-// Returns the first line break or other control character that a name may not have.
-pub fn refused_char(written: Str) -> Char? {
-  tidied(written).chars.first_where(c => c.is_unsafe_to_print())
 }
 
 fn tidied(written: Str) -> Text {
