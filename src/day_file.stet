@@ -201,8 +201,8 @@ fn parse_sea(heights: Map<Text, Height>, limit: Height) -> Sea {
   sea
 }
 
-fn listed_twice(field: Str, index: Int, name: Str) -> Mistake {
-  Mistake { field: "{field}[{index}]", problem: "{json.quote(name)} is listed twice" }
+fn listed_twice(field: Str, name: Str) -> Mistake {
+  Mistake { field, problem: "{json.quote(name)} is listed twice" }
 }
 
 // Returns each name's key. No two may be the same.
@@ -214,7 +214,7 @@ fn distinct_keys(field: Str, names: [Name]) -> List<Text> {
     // A Set keeps its keys in the order that they were added.
     invariant are_keys(keys.keys(), names[..index])
 
-    if not keys.add(name.key()) { fail listed_twice(field, index, name.text) }
+    if not keys.add(name.key()) { fail listed_twice("{field}[{index}]", name.text) }
   }
 
   keys.keys()
@@ -236,11 +236,17 @@ fn parse_technicians(entries: [TechnicianEntry]) -> List<Technician> {
 }
 
 // A job is known by its name and its turbine together, since many turbines get the same service.
+data JobKey { name: Text, turbine: Text }
+
+fn job_key(name: Name, turbine: Name) -> JobKey {
+  JobKey { name: name.key(), turbine: turbine.key() }
+}
+
 fn check_jobs_differ(entries: [JobEntry]) {
-  var keys = Set<(Text, Text)>()
+  var keys = Set<JobKey>()
   for index, entry in entries {
-    if not keys.add((entry.name.key(), entry.turbine.key())) {
-      fail listed_twice("jobs", index, job_title(entry.name, entry.turbine))
+    if not keys.add(job_key(entry.name, entry.turbine)) {
+      fail listed_twice("jobs[{index}]", job_title(entry.name, entry.turbine))
     }
   }
 }
@@ -286,11 +292,8 @@ fn parse_mooring(entry: MooringEntry, sites: Map<Text, Site>, jobs: [JobEntry]) 
     fail Mistake { field: "jobs[{index}].turbine", problem }
   }
 
-  position = Position { east: entry.east_m, north: entry.north_m }
-  Mooring {
-    site: Site { name: entry.name.text, position },
-    min_stay_minutes: entry.min_stay_minutes,
-  }
+  site = SiteEntry { name: entry.name, east_m: entry.east_m, north_m: entry.north_m }.site()
+  Mooring { site, min_stay_minutes: entry.min_stay_minutes }
 }
 
 fn parse_jobs(entries: [JobEntry], sites: Map<Text, Site>) -> List<Job> {

@@ -13,7 +13,7 @@ data OutEntry { job: Name, turbine: Name, team: List<Name>, ready_at: Text }
 data DoneEntry { job: Name, turbine: Name }
 
 // What `so_far` may name, each in the order of the file's own list.
-data Keys { people: List<Text>, jobs: List<(Text, Text)> }
+data Keys { people: List<Text>, jobs: List<JobKey> }
 
 // No team is lost or added, and each has the file's own job, people and time.
 spec fn SoFarEntry.describes(self, so_far: SoFar, keys: Keys) -> Bool {
@@ -40,6 +40,10 @@ spec fn are_people(people: [PersonId], names: [Name], keys: Keys) -> Bool {
     }
 }
 
+spec fn JobKey.stands_for(self, name: Name, turbine: Name) -> Bool {
+  @name == name.key() and @turbine == turbine.key()
+}
+
 fn Keys.person(self, name: Name) -> PersonId? {
   claim if result is some(person) { @people.get(person) == name.key() }
 
@@ -47,19 +51,21 @@ fn Keys.person(self, name: Name) -> PersonId? {
 }
 
 fn Keys.job(self, name: Name, turbine: Name) -> JobId? {
-  claim if result is some(job) { @jobs.get(job) == (name.key(), turbine.key()) }
+  claim if result is some(job) {
+    @jobs.get(job) is some(key) and key.stands_for(name, turbine)
+  }
 
-  try @jobs.find((name.key(), turbine.key()))
+  try @jobs.find(job_key(name, turbine))
 }
 
 fn DayEntry.keys(self) -> Keys {
   claim result.people.size == @technicians.size and result.jobs.size == @jobs.size
   claim every id, technician in @technicians { result.people[id] == technician.name.key() }
-  claim every id, job in @jobs { result.jobs[id] == (job.name.key(), job.turbine.key()) }
+  claim every id, job in @jobs { result.jobs[id].stands_for(job.name, job.turbine) }
 
   Keys {
     people: @technicians.map(technician => technician.name.key()),
-    jobs: @jobs.map(job => (job.name.key(), job.turbine.key())),
+    jobs: @jobs.map(job => job_key(job.name, job.turbine)),
   }
 }
 
@@ -133,7 +139,7 @@ fn find_people(field: Str, names: [Name], keys: Keys, edit named: Set<PersonId>)
       problem: "{json.quote(name.text)} isn't one of the technicians",
     }
 
-    if not named.add(person) { fail listed_twice(field, index, name.text) }
+    if not named.add(person) { fail listed_twice("{field}[{index}]", name.text) }
     people.push(person)
   }
 
@@ -156,9 +162,9 @@ fn find_job(
   claim if succeeds { named.has(result) and named.has_all(old named) }
 
   _ = find_turbine("{field}.turbine", turbine, sites)
-  title = json.quote(job_title(name, turbine))
+  title = job_title(name, turbine)
   job = keys.job(name, turbine)
-    else fail Mistake { field, problem: "{title} isn't one of the jobs" }
-  if not named.add(job) { fail Mistake { field, problem: "{title} is listed twice" } }
+    else fail Mistake { field, problem: "{json.quote(title)} isn't one of the jobs" }
+  if not named.add(job) { fail listed_twice(field, title) }
   job
 }
