@@ -68,75 +68,107 @@ fn section(title: Str, rows: [List<Text>], if_empty: Str) -> Text {
   }
 }
 
+// A line of the timetable. A column that doesn't apply to it has a dash.
+data Row {
+  arrive: Text = "-",
+  transfer: Text = "-",
+  leave: Text = "-",
+  place: Text,
+  waves: Text = "-",
+  aboard: Text,
+  action: Text,
+  job: Text = "-",
+  who: Text,
+}
+
+// This alone gives the columns their order.
+fn Row.cells(take self) -> List<Text> {
+  [@arrive, @transfer, @leave, @place, @waves, @aboard, @action, @job, @who]
+}
+
+fn heading_row() -> Row {
+  Row {
+    arrive: "Arrive",
+    transfer: "Transfer",
+    leave: "Leave",
+    place: "Place",
+    waves: "Waves",
+    aboard: "Aboard",
+    action: "Action",
+    job: "Job",
+    who: "Who",
+  }
+}
+
 fn timetable_rows(day: Day, plan: Plan) -> List<List<Text>> {
   if plan.stops.is_empty() and day.so_far is none { return [] }
-  harbour = day.harbour.name
-  everyone = names(day, plan.passengers)
-  var rows: List<List<Text>> = [
-    ["Arrive", "Transfer", "Leave", "Place", "Waves", "Aboard", "Action", "Job", "Who"],
-    first_row(day, plan),
-  ]
+  var rows: List<List<Text>> = [heading_row().cells(), first_row(day, plan).cells()]
   for at, stop in plan.stops {
     if stop.layover is some(layover) {
-      aboard = plan.passengers.filter(person => is_aboard(day, person, plan.stops[..at]))
-      rows.push(layover_row(day, layover, aboard))
+      rows.push(layover_row(day, layover, aboard_before(day, plan, at)).cells())
     }
 
-    rows.push(stop_row(day, stop))
+    rows.push(stop_row(day, stop).cells())
   }
 
-  rows.push([clock.format(plan.returns), "-", "-", harbour, "-", "0", "land", "-", everyone])
+  rows.push(landing_row(day, plan).cells())
   rows
 }
 
-fn first_row(day: Day, plan: Plan) -> List<Text> {
-  place = day.so_far?.boat_at else day.harbour
-  action = if day.so_far is none { "board" } else { "resume" }
-  aboard = plan.passengers.filter(person => not day.starts_out(person))
-  [
-    "-",
-    "-",
-    clock.format(plan.leaves),
-    place.name,
-    "-",
-    "{aboard.size}",
-    action,
-    "-",
-    names(day, aboard),
-  ]
+// Who is aboard on the way to the stop with this index.
+fn aboard_before(day: Day, plan: Plan, stop: Size) -> List<PersonId> {
+  plan.passengers.filter(person => is_aboard(day, person, plan.stops[..stop]))
 }
 
-fn layover_row(day: Day, layover: Layover, aboard: [PersonId]) -> List<Text> {
+fn first_row(day: Day, plan: Plan) -> Row {
+  aboard = aboard_before(day, plan, 0)
+  Row {
+    leave: clock.format(plan.leaves),
+    place: (day.so_far?.boat_at else day.harbour).name,
+    aboard: "{aboard.size}",
+    action: if day.so_far is none { "board" } else { "resume" },
+    who: names(day, aboard),
+  }
+}
+
+fn layover_row(day: Day, layover: Layover, aboard: [PersonId]) -> Row {
   mooring = day.mooring else panic("only a day with a mooring has layovers")
-  [
-    clock.format(layover.arrives),
-    "-",
-    clock.format(layover.leaves),
-    mooring.site.name,
-    "-",
-    "{aboard.size}",
-    "moor",
-    "-",
-    names(day, aboard),
-  ]
+  Row {
+    arrive: clock.format(layover.arrives),
+    leave: clock.format(layover.leaves),
+    place: mooring.site.name,
+    aboard: "{aboard.size}",
+    action: "moor",
+    who: names(day, aboard),
+  }
 }
 
-fn stop_row(day: Day, stop: Stop) -> List<Text> {
+fn stop_row(day: Day, stop: Stop) -> Row {
   waves = day.sea.highest(stop.starts, stop.ends) else panic("every transfer has a forecast")
-  [
-    clock.format(stop.arrives),
-    clock.format(stop.starts),
-    clock.format(stop.ends),
-    stop.turbine.name,
-    "{waves} m",
-    "{stop.head_count}",
-    match stop.action {
+  Row {
+    arrive: clock.format(stop.arrives),
+    transfer: clock.format(stop.starts),
+    leave: clock.format(stop.ends),
+    place: stop.turbine.name,
+    waves: "{waves} m",
+    aboard: "{stop.head_count}",
+    action: match stop.action {
       :drop_off => "drop off"
       :pick_up => "pick up"
     },
-    day.jobs[stop.job].name,
-    names(day, stop.team),
-  ]
+    job: day.jobs[stop.job].name,
+    who: names(day, stop.team),
+  }
+}
+
+fn landing_row(day: Day, plan: Plan) -> Row {
+  Row {
+    arrive: clock.format(plan.returns),
+    place: day.harbour.name,
+    aboard: "0",
+    action: "land",
+    who: names(day, plan.passengers),
+  }
 }
 
 fn whereabouts_rows(day: Day, plan: Plan) -> List<List<Text>> {
