@@ -111,8 +111,10 @@ pub proof fn head_count_is_exact(timetable: Timetable, at: Size) {
   }
 
   everyone_is_seated(timetable)
+  every_team_suits_its_job(timetable, at)
   members_are_counted_once(plan.passengers, team)
   if timetable.day.so_far is some(so_far) {
+    nobody_is_aboard_twice(timetable)
     members_are_counted_once(plan.passengers, so_far.aboard)
     count_same(
       plan.passengers,
@@ -134,6 +136,12 @@ pub proof fn head_count_is_exact(timetable: Timetable, at: Size) {
     person => is_aboard(timetable.day, person, emptier),
     person => team.has(person),
   )
+}
+
+proof fn nobody_is_aboard_twice(timetable: Timetable) {
+  claim if timetable.day.so_far is some(so_far) { so_far.aboard.all_distinct(person => person) }
+
+  prove Rule.head_count.holds(timetable.day, timetable.plan)
 }
 
 proof fn aboard_unless_out(day: Day, person: Size, stops: [Stop]) {
