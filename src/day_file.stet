@@ -263,6 +263,7 @@ fn parse_turbines(turbines: [SiteEntry]) -> Map<Text, Site> {
 
   var sites = Map<Text, Site>()
   for index, key in distinct_keys("turbines", turbines.map(turbine => turbine.name)) {
+    // Each key is that of the turbine at the same index.
     invariant every known, site in sites { is_listed(turbines, known, site) }
 
     sites[key] = turbines[index].site()

@@ -140,8 +140,6 @@ pub proof fn head_count_is_exact(timetable: Timetable, at: Size) {
 
 proof fn nobody_is_aboard_twice(timetable: Timetable) {
   claim if timetable.day.so_far is some(so_far) { so_far.aboard.all_distinct(person => person) }
-
-  prove Rule.head_count.holds(timetable.day, timetable.plan)
 }
 
 proof fn aboard_unless_out(day: Day, person: Size, stops: [Stop]) {

@@ -80,6 +80,8 @@ pub fn sailing_minutes(speed: Knots, from: Position, to: Position) -> Size {
 
   // And these show that a minute less falls short.
   prove 1852 * speed.units * (minutes - 1) < 600 * metres
+
+  // Reach is judged by squared distances, so the same has to hold of the squares.
   proof if minutes > 0 {
     squares_keep_order(600 * metres, 1852 * speed.units * (minutes - 1))
   }

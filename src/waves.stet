@@ -66,8 +66,9 @@ pub fn Sea.last_calm_spell(self, latest: Minute, minutes: Size) -> Minute? {
 
   var end: Int = min(latest + minutes, minutes_per_day)
   while end >= minutes {
-    // An earlier end in the same hour would still take in the rough hour that ruled out this one.
     invariant end <= minutes_per_day and end <= latest + minutes
+
+    // An earlier end in the same hour would still take in the rough hour that ruled out this one.
     invariant every later in 0..=latest {
       if end < later + minutes <= minutes_per_day { not @stays_calm(later, later + minutes) }
     }
